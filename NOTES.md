@@ -1,0 +1,23 @@
+# Notes
+
+## Open questions about the spec
+- **Does filling a bridge count as a move?** Here it does. "A win in 3" means that the winner's
+  third stone completes a solid chain, so a chain that hangs on two bridges is still two moves from
+  won. Some books stop counting once only bridges are left, and would give a smaller number.
+- **How many is "a few moves"?** The default is 3, and the most is 9. Within 9 moves nobody can win
+  from a board that has one stone, so the swap is never a defence that the search has to answer.
+- **Does a slower win spoil a puzzle?** Only if it's within the depth that was asked for. A first
+  move that wins in 4 doesn't spoil a win in 3.
+- **Which swap is meant?** Plain `swap` takes over the first stone: it turns white and is mirrored
+  in the long diagonal. `swap-sides` is accepted too, and leaves the board as it is.
+
+## Rules that must always hold
+1. I'm told that a player has won exactly when one chain of their stones touches both of their
+   edges, and the chain that I'm shown is such a chain.
+2. A chain never steps off the board, never wraps from one row into the next, and never passes
+   through an opponent's stone.
+3. A forced win that I'm shown answers every legal defence within the stated number of moves.
+4. A bridge counts as safe only while both of its carrier cells are empty.
+5. No win within the depth is missed, so a puzzle that's called sound has no second solution, and
+   the lists of winning moves and of longest defences are complete.
+6. The position that's analyzed is the one that I pasted. What can't be read is refused.
