@@ -1,0 +1,138 @@
+// Sets of cells, with one bit for each cell of the board.
+pub module
+
+import u128 { U128 }
+import ./grid { Cell, Edge, cell_count, is_on_edge, side, touches }
+
+pub type Cells { bits: U128 }
+  // No set has anything in it that's off the board.
+  claim @bits.high >> (cell_count - 64) == 0
+
+const board_mask = U128 { high: 0x01ff_ffff_ffff_ffff, low: 0xffff_ffff_ffff_ffff }
+const first_row = U128 { high: 0, low: 0x7ff }
+const first_column = U128 { high: 0x0000_4008_0100_2004, low: 0x0080_1002_0040_0801 }
+
+pub fn Cells.empty() -> Cells {
+  claim every cell: Cell { not result.has(cell) }
+
+  Cells { bits: u128.zero }
+}
+
+pub fn Cells.all() -> Cells {
+  claim every cell: Cell { result.has(cell) }
+
+  Cells { bits: board_mask }
+}
+
+pub fn Cells.only(cell: Cell) -> Cells {
+  claim every other: Cell { result.has(other) == (other == cell) }
+
+  Cells { bits: U128 { low: 1 }.shl(cell) }
+}
+
+pub fn Cells.along(edge: Edge) -> Cells {
+  claim every cell: Cell { result.has(cell) == is_on_edge(cell, edge) }
+
+  Cells {
+    bits: match edge {
+      :top => first_row
+      :bottom => first_row.shl(cell_count - side)
+      :left => first_column
+      :right => first_column.shl(side - 1)
+    },
+  }
+}
+
+pub fn Cells.has(self, cell: Cell) -> Bool {
+  word = if cell < 64 { @bits.low >> cell } else { @bits.high >> (cell - 64) }
+  word & 1 == 1
+}
+
+pub fn Cells.is_empty(self) -> Bool {
+  claim result == every cell: Cell { not @has(cell) }
+
+  prove if @bits != u128.zero {
+    @bits.trailing_zeros() < cell_count and @has(@bits.trailing_zeros())
+  }
+
+  @bits == u128.zero
+}
+
+pub fn Cells.size(self) -> Int { @bits.count_ones() }
+
+// Returns the cell that comes first in reading order.
+pub fn Cells.first(self) -> Cell? {
+  claim if result is some(cell) { @has(cell) } else { @is_empty() }
+
+  Cell.of(@bits.trailing_zeros())
+}
+
+pub fn Cells.union(self, other: Cells) -> Cells {
+  claim every cell: Cell { result.has(cell) == (@has(cell) or other.has(cell)) }
+
+  Cells { bits: @bits.bit_or(other.bits) }
+}
+
+pub fn Cells.intersection(self, other: Cells) -> Cells {
+  claim every cell: Cell { result.has(cell) == (@has(cell) and other.has(cell)) }
+
+  Cells { bits: @bits.bit_and(other.bits) }
+}
+
+pub fn Cells.difference(self, other: Cells) -> Cells {
+  claim every cell: Cell { result.has(cell) == (@has(cell) and not other.has(cell)) }
+
+  Cells { bits: @bits.bit_and(other.bits.bit_not()) }
+}
+
+pub fn Cells.plus(self, cell: Cell) -> Cells { @union(Cells.only(cell)) }
+pub fn Cells.minus(self, cell: Cell) -> Cells { @difference(Cells.only(cell)) }
+pub fn Cells.overlaps(self, other: Cells) -> Bool { not @intersection(other).is_empty() }
+
+// Returns the cells in reading order.
+pub fn Cells.list(self) -> List<Cell> {
+  var cells = List<Cell>(), rest = self
+  while rest.first() is some(cell) {
+    cells.push(cell)
+    rest = rest.minus(cell)
+  }
+
+  cells
+}
+
+// Returns every cell that touches one of these.
+pub fn Cells.neighbors(self) -> Cells {
+  claim every cell: Cell {
+    result.has(cell) == any other: Cell { @has(other) and touches(other, cell) }
+  }
+
+  // A cell in an outer column is dropped before it's shifted outward, or it would wrap.
+  can_go_west = @bits.bit_and(first_column.bit_not())
+  can_go_east = @bits.bit_and(first_column.shl(side - 1).bit_not())
+  beside = can_go_west.shr(1).bit_or(can_go_east.shl(1))
+  above = @bits.shr(side).bit_or(can_go_east.shr(side - 1))
+  below = @bits.shl(side).bit_or(can_go_west.shl(side - 1))
+  around = Cells { bits: beside.bit_or(above).bit_or(below).bit_and(board_mask) }
+  prove every cell in 0..121 { around.has(cell) == has_one_around(self, cell) } by bits
+  prove every cell: Cell {
+    has_one_around(self, cell) == any other: Cell { @has(other) and touches(other, cell) }
+  } by {
+    six_cells_touch(self, cell)
+  }
+
+  around
+}
+
+spec fn has_one_around(cells: Cells, cell: Cell) -> Bool {
+  (row, column) = (cell / side, cell % side)
+  (column > 0 and cells.has(cell - 1))
+    or (column < side - 1 and cells.has(cell + 1))
+    or (row > 0 and cells.has(cell - side))
+    or (row > 0 and column < side - 1 and cells.has(cell - side + 1))
+    or (row < side - 1 and cells.has(cell + side))
+    or (row < side - 1 and column > 0 and cells.has(cell + side - 1))
+}
+
+proof fn six_cells_touch(cells: Cells, cell: Cell) {
+  claim has_one_around(cells, cell) == any other: Cell { cells.has(other) and touches(other, cell) }
+}
