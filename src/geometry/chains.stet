@@ -1,0 +1,98 @@
+// Chains of stones, grown by flood fill.
+pub module
+
+import ./bitboard { Cells }
+import ./grid { Cell, Player, is_on_edge, touches }
+
+// Each cell of the path holds one of the stones, and touches the cell before it.
+pub spec fn is_chain(path: [Cell], stones: Cells) -> Bool {
+  path.size > 0
+    and (every i in 0..path.size { stones.has(path[i]) })
+    and (every i in 1..path.size { touches(path[i - 1], path[i]) })
+}
+
+pub spec fn is_winning_chain(path: [Cell], stones: Cells, player: Player) -> Bool {
+  is_chain(path, stones)
+    and is_on_edge(path[0], player.first_edge)
+    and is_on_edge(path[path.size - 1], player.last_edge)
+}
+
+pub spec fn has_won(stones: Cells, player: Player) -> Bool {
+  any path: List<Cell> { is_winning_chain(path, stones, player) }
+}
+
+// Returns the stones among `seeds`, and every stone that a chain joins to one of them.
+pub fn flood(seeds: Cells, stones: Cells) -> Cells {
+  claim every cell: Cell {
+    if result.has(cell) { stones.has(cell) }
+  }
+
+  var reached = seeds.intersection(stones)
+  loop {
+    invariant every cell: Cell {
+      if reached.has(cell) { stones.has(cell) }
+    }
+
+    grown = grow(reached, stones)
+    if grown == reached { return reached }
+    reached = grown
+  }
+}
+
+// Returns a shortest chain from the player's first edge to their last, if there is one.
+pub fn winning_chain(stones: Cells, player: Player) -> List<Cell>? {
+  claim (result is not none) == has_won(stones, player)
+  claim if result is some(path) { is_winning_chain(path, stones, player) }
+
+  start = stones.intersection(Cells.along(player.first_edge))
+  chain_between(start, Cells.along(player.last_edge), stones)
+}
+
+fn grow(reached: Cells, stones: Cells) -> Cells {
+  reached.union(reached.neighbors().intersection(stones))
+}
+
+// Floods outward a step at a time, and traces the chain back as the calls return.
+fn chain_between(start: Cells, goal: Cells, stones: Cells) -> List<Cell>? {
+  proved require every cell: Cell {
+    if start.has(cell) { stones.has(cell) }
+  }
+
+  claim if result is some(path) {
+    is_chain(path, stones) and start.has(path[0]) and goal.has(path[path.size - 1])
+  }
+
+  claim if result is none {
+    every path: List<Cell> {
+      if is_chain(path, stones) and start.has(path[0]) { not goal.has(path[path.size - 1]) }
+    }
+  }
+
+  if start.intersection(goal).first() is some(cell) { return [cell] }
+  grown = grow(start, stones)
+  if grown == start {
+    prove every path: List<Cell> {
+      if is_chain(path, stones) and start.has(path[0]) { start.has(path[path.size - 1]) }
+    } by {
+      no_chain_leaves(start, stones, path, path.size - 1)
+    }
+
+    return none
+  }
+
+  // The rest begins outside `start`, or a shorter chain would have reached the goal.
+  var path = try chain_between(grown, goal, stones)
+  previous = Cells.only(path[0]).neighbors().intersection(start).first()
+    else panic("a stone that the flood reached touches one that it had before")
+  path.insert(0, previous)
+  path
+}
+
+// Once a flood has stopped growing, every chain that starts in it stays in it.
+proof fn no_chain_leaves(reached: Cells, stones: Cells, path: [Cell], at: Int) {
+  require grow(reached, stones) == reached
+  require is_chain(path, stones), reached.has(path[0]), 0 <= at < path.size
+  claim reached.has(path[at])
+
+  if at > 0 { no_chain_leaves(reached, stones, path, at - 1) }
+}
