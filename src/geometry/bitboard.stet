@@ -8,6 +8,8 @@ pub type Cells { bits: U128 }
   // No set has anything in it that's off the board.
   claim @bits.high >> (cell_count - 64) == 0
 
+pub Cells is Equal
+
 const board_mask = U128 { high: 0x01ff_ffff_ffff_ffff, low: 0xffff_ffff_ffff_ffff }
 const first_row = U128 { high: 0, low: 0x7ff }
 const first_column = U128 { high: 0x0000_4008_0100_2004, low: 0x0080_1002_0040_0801 }

@@ -1,0 +1,66 @@
+// Move lists, such as "1. f6 2. swap 3. e7".
+
+import geometry/grid { Cell }
+import geometry/positions { Position }
+import ./names { parse_cell }
+import ./problems { Problem }
+
+type Move = stone(Cell) | swap_pieces | swap_sides | resign
+
+// A game that's being replayed from its record.
+internal type Game {
+  pub readonly position: Position,
+  has_swapped: Bool = false,
+  has_resigned: Bool = false,
+}
+
+const separators = ascii_set(" \t,;")
+
+internal fn Game.new(position: Position) -> Game { Game { position } }
+
+// Plays each move on a line of a move list.
+internal fn Game.play_line(edit self, line: Str) {
+  for word in line.split_in(separators) {
+    name = without_move_number(word)
+    if name.is_empty() { continue }
+    @play(parse_move(name) else fail Problem.not_a_move(word))
+  }
+}
+
+fn Game.play(edit self, move: Move) {
+  if @has_resigned { fail Problem.already_resigned }
+  if move != :resign and @position.victory() is some(victory) {
+    fail Problem.already_won(victory.winner)
+  }
+
+  match move {
+    :stone(cell) => {
+      if not @position.empty_cells().has(cell) { fail Problem.occupied(cell) }
+      @position = @position.after(cell)
+    }
+    :swap_pieces | :swap_sides => {
+      swapped = @position.after_swap() else fail Problem.misplaced_swap
+      if @has_swapped { fail Problem.misplaced_swap }
+      @has_swapped = true
+
+      // If it's the players who change sides, the board stays as it is, with White to move.
+      if move == :swap_pieces { @position = swapped }
+    }
+    :resign => @has_resigned = true
+  }
+}
+
+// Drops the "12." from "12.f6", or from "12." alone.
+fn without_move_number(word: Str) -> Str {
+  (number, some(rest)) = word.cut('.') else return word
+  if number.parse_digits(10) is none { word } else { rest }
+}
+
+fn parse_move(word: Str) -> Move? {
+  match word.lower_ascii()[..] {
+    "swap" | "swap-pieces" => :swap_pieces
+    "swap-sides" => :swap_sides
+    "resign" => :resign
+    else => :stone(try parse_cell(word))
+  }
+}
