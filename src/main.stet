@@ -31,9 +31,9 @@ fn main() -> u8 {
   }
 
   output = if position.victory() is some(victory) {
-    report.victory(victory)
+    report.victory(position, victory)
   } else {
-    "Nobody has won yet.\n"
+    report.open_game(position)
   }
 
   io.with_stdout(add => add(output)) catch e {

@@ -10,8 +10,25 @@ fn with_tool(scene: fn()) {
 test "a finished game shows its winner and the chain" with scenarios {
   with_tool(() => {
     result = run_command("game")
-    expect result.exit_code == 0
-    expect result.stdout.ends_with("Black has won.\nChain: a1 a2 a3 a4 a5 a6 a7 a8 a9 a10 a11\n")
+    expected = """
+        a b c d e f g h i j k
+       1 X . . . . . . . . . o
+        2 X . . . . . . . . . o
+         3 X . . . . . . . . . o
+          4 X . . . . . . . . . o
+           5 X . . . . . . . . . o
+            6 X . . . . . . . . . o
+             7 X . . . . . . . . . o
+              8 X . . . . . . . . . o
+               9 X . . . . . . . . . o
+               10 X . . . . . . . . . o
+                11 X . . . . . . . . . .
+
+      Black has won.
+      Chain: a1 a2 a3 a4 a5 a6 a7 a8 a9 a10 a11
+
+      """
+    expect result == CommandResult { stdout: expected }
     expect run_command("", input: finished_game) == result
     expect run_command("-", input: finished_game) == result
   })

@@ -16,6 +16,15 @@ internal type Game {
 
 const separators = ascii_set(" \t,;")
 
+// Tells a line of moves, even a mistyped one, from a line of a diagram.
+internal fn looks_like_moves(line: Str) -> Bool {
+  for at in 1..line.size {
+    if line[at - 1].is_letter() and line[at].is_digit() { return true }
+  }
+
+  line.split_in(separators).any(word => parse_move(without_move_number(word)) is not none)
+}
+
 internal fn Game.new(position: Position) -> Game { Game { position } }
 
 // Plays each move on a line of a move list.

@@ -10,6 +10,12 @@ pub type Problem =
   | misplaced_swap
   | already_won(Player)
   | already_resigned
+  | unknown_mark(Char)
+  | wrong_row_length(Int)
+  | wrong_row_number(expected: Int)
+  | too_few_rows(Int)
+  | too_many_rows
+  | second_turn_line
 
 pub fn Problem.message(self) -> Text {
   match self {
@@ -18,5 +24,11 @@ pub fn Problem.message(self) -> Text {
     :misplaced_swap => "a swap can only be the second move of a game"
     :already_won(winner) => "there's a move after {player_name(winner)} has won"
     :already_resigned => "there's a move after a resignation"
+    :unknown_mark(mark) => "expected moves, or a row of X, O and dots, but found \"{mark}\""
+    :wrong_row_length(cells) => "a row needs 11 cells, but this one has {cells}"
+    :wrong_row_number(expected) => "this is row {expected}, but it has another number"
+    :too_few_rows(rows) => "a diagram needs 11 rows, but this one has {rows}"
+    :too_many_rows => "the diagram has more than 11 rows"
+    :second_turn_line => "the diagram has already said who is to move"
   }
 }

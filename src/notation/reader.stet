@@ -1,8 +1,9 @@
-// Reads a pasted position.
+// Reads a pasted position, which is a diagram, a move list, or a diagram and then a move list.
 pub module
 
 import geometry/positions { Position }
-import ./move_list { Game }
+import ./diagram { Diagram }
+import ./move_list { Game, looks_like_moves }
 import ./problems { Problem }
 
 pub type Unreadable = no_position | at_line(Int, Problem)
@@ -20,12 +21,23 @@ pub fn read_position(text: Str) -> Position fails Unreadable {
   lines = meaningful_lines(text)
   if lines.is_empty() { fail Unreadable.no_position }
 
-  var game = Game(Position.opening())
-  for line in lines {
+  moves_start = lines.find_where(line => looks_like_moves(line.text)) else lines.size
+  var game = Game(starting_position(lines[..moves_start]))
+  for line in lines[moves_start..] {
     game.play_line(line.text) catch problem { fail Unreadable.at_line(line.number, problem) }
   }
 
   game.position
+}
+
+fn starting_position(diagram_lines: [Line]) -> Position {
+  last = diagram_lines.last() else return Position.opening()
+  var diagram = Diagram()
+  for line in diagram_lines {
+    diagram.add_line(line.text) catch problem { fail Unreadable.at_line(line.number, problem) }
+  }
+
+  diagram.position() catch problem { fail Unreadable.at_line(last.number, problem) }
 }
 
 // Leaves out comments, blank lines and a byte-order mark.
