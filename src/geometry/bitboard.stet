@@ -2,7 +2,7 @@
 pub module
 
 import u128 { U128 }
-import ./grid { Cell, Edge, cell_count, is_on_edge, side, touches }
+import ./grid { Cell, Direction, Edge, cell_count, is_on_edge, side, touches }
 
 pub type Cells { bits: U128 }
   // No set has anything in it that's off the board.
@@ -102,19 +102,33 @@ pub fn Cells.list(self) -> List<Cell> {
   cells
 }
 
+// Moves each cell one step, and drops those that would leave the board.
+pub inline fn Cells.shifted(self, direction: Direction) -> Cells {
+  // A cell in an outer column is dropped before it's shifted outward, or it would wrap.
+  can_go_west = @bits.bit_and(first_column.bit_not())
+  can_go_east = @bits.bit_and(first_column.shl(side - 1).bit_not())
+  moved = match direction {
+    :east => can_go_east.shl(1)
+    :south_east => @bits.shl(side)
+    :south_west => can_go_west.shl(side - 1)
+    :west => can_go_west.shr(1)
+    :north_west => @bits.shr(side)
+    :north_east => can_go_east.shr(side - 1)
+  }
+
+  Cells { bits: moved.bit_and(board_mask) }
+}
+
 // Returns every cell that touches one of these.
 pub fn Cells.neighbors(self) -> Cells {
   claim every cell: Cell {
     result.has(cell) == any other: Cell { @has(other) and touches(other, cell) }
   }
 
-  // A cell in an outer column is dropped before it's shifted outward, or it would wrap.
-  can_go_west = @bits.bit_and(first_column.bit_not())
-  can_go_east = @bits.bit_and(first_column.shl(side - 1).bit_not())
-  beside = can_go_west.shr(1).bit_or(can_go_east.shl(1))
-  above = @bits.shr(side).bit_or(can_go_east.shr(side - 1))
-  below = @bits.shl(side).bit_or(can_go_west.shl(side - 1))
-  around = Cells { bits: beside.bit_or(above).bit_or(below).bit_and(board_mask) }
+  beside = @shifted(:west).union(@shifted(:east))
+  above = @shifted(:north_west).union(@shifted(:north_east))
+  below = @shifted(:south_west).union(@shifted(:south_east))
+  around = beside.union(above).union(below)
   prove every cell in 0..121 { around.has(cell) == has_one_around(self, cell) } by bits
   prove every cell: Cell {
     has_one_around(self, cell) == any other: Cell { @has(other) and touches(other, cell) }

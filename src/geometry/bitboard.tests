@@ -1,4 +1,4 @@
-import ./grid { cell_at, column_of, row_of }
+import ./grid { cell_at, column_of, next_to, row_of }
 
 test "a cell's neighbors are the six around it that are on the board" {
   cell: Cell = each(0..cell_count)
@@ -9,6 +9,13 @@ test "a cell's neighbors are the six around it that are on the board" {
   }
 
   expect Cells.only(cell).neighbors().list() == expected
+}
+
+test "a shift moves a cell to the next one in its direction, or drops it" {
+  cell: Cell = each(0..cell_count)
+  for direction in Direction.all {
+    expect Cells.only(cell).shifted(direction).first() == next_to(cell, direction)
+  }
 }
 
 test "the side edges don't touch each other" {

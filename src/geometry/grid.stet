@@ -17,6 +17,21 @@ pub fn cell_at(row: Coordinate, column: Coordinate) -> Cell { row * side + colum
 pub fn row_of(cell: Cell) -> Coordinate { cell / side }
 pub fn column_of(cell: Cell) -> Coordinate { cell % side }
 
+pub table Direction | down: Int | across: Int | clockwise: Direction | opposite: Direction {
+  east              | 0         | 1           | :south_east          | :west
+  south_east        | 1         | 0           | :south_west          | :north_west
+  south_west        | 1         | -1          | :west                | :north_east
+  west              | 0         | -1          | :north_west          | :east
+  north_west        | -1        | 0           | :north_east          | :south_east
+  north_east        | -1        | 1           | :east                | :south_west
+}
+
+// Returns the next cell in a direction, or none if that's off the board.
+pub fn next_to(cell: Cell, direction: Direction) -> Cell? {
+  row = try Coordinate.of(row_of(cell) + direction.down)
+  cell_at(row, try Coordinate.of(column_of(cell) + direction.across))
+}
+
 pub type Edge = top | bottom | left | right
 
 pub table Player | opponent: Player | first_edge: Edge | last_edge: Edge {

@@ -1,0 +1,144 @@
+// Bridges. Two stones that share two empty neighbors, the carriers, are as good as joined: if the
+// opponent takes one carrier, the owner takes the other. A stone on the second line from its edge
+// is bridged to that edge in the same way.
+pub module
+
+import ./bitboard { Cells }
+import ./chains { flood }
+import ./grid { Cell, Direction, Edge, Player, next_to }
+
+pub type FarEnd = stone(Cell) | edge(Edge)
+
+pub data Bridge { stone: Cell, far_end: FarEnd, carriers: (Cell, Cell) }
+
+pub fn Bridge.is_safe(self, empty: Cells) -> Bool {
+  @carriers.0 != @carriers.1 and empty.has(@carriers.0) and empty.has(@carriers.1)
+}
+
+pub fn Bridge.carrier_cells(self) -> Cells { Cells.only(@carriers.0).plus(@carriers.1) }
+
+// Returns the fewest bridges that link the player's stones from one edge to the other, if `limit`
+// are enough. No two of them share a carrier, since one stone there would threaten both.
+pub fn bridges_across(stones: Cells, empty: Cells, player: Player, limit: Int) -> List<Bridge>? {
+  rooted = flood(Cells.along(player.first_edge), stones)
+  to_first_edge = bridged_to_edge(stones, empty, player.first_edge)
+
+  // Most positions are ruled out here, before any list is made.
+  if not may_reach(
+    player.last_edge,
+    flood(rooted.union(to_first_edge), stones),
+    stones,
+    empty,
+    limit,
+  ) {
+    return none
+  }
+
+  for count in 0..=limit {
+    if continue_from(rooted, stones, empty, player.last_edge, count) is some(found) { return found }
+    if count == 0 { continue }
+    for stone in to_first_edge.difference(rooted).list() {
+      bridge = edge_bridge(stone, player.first_edge)
+      found = cross(bridge, stone, stones.difference(rooted), empty, player.last_edge, count)
+      if found is not none { return found }
+    }
+  }
+
+  none
+}
+
+// Finds at most `limit` bridges that lead from a group of stones to the goal.
+fn continue_from(
+  group: Cells,
+  stones: Cells,
+  empty: Cells,
+  goal: Edge,
+  limit: Int,
+) -> List<Bridge>? {
+  if group.overlaps(Cells.along(goal)) { return [] }
+  if not may_reach(goal, group, stones, empty, limit) { return none }
+  if bridged_to_edge(group, empty, goal).first() is some(stone) {
+    return [edge_bridge(stone, goal)]
+  }
+
+  others = stones.difference(group)
+  for direction in Direction.all {
+    for landing in landings(group, empty, direction).intersection(others).list() {
+      found = cross(bridge_to(landing, direction), landing, others, empty, goal, limit)
+      if found is not none { return found }
+    }
+  }
+
+  none
+}
+
+// Uses one bridge, and carries on from the group that it lands in.
+fn cross(
+  bridge: Bridge,
+  landing: Cell,
+  stones: Cells,
+  empty: Cells,
+  goal: Edge,
+  limit: Int,
+) -> List<Bridge>? {
+  group = flood(Cells.only(landing), stones)
+  rest = try continue_from(group, stones, empty.difference(bridge.carrier_cells()), goal, limit - 1)
+  [bridge] + rest
+}
+
+// Returns true if `limit` bridges would lead from a group to the goal, if they could share
+// carriers.
+fn may_reach(goal: Edge, group: Cells, stones: Cells, empty: Cells, limit: Int) -> Bool {
+  one_bridge_short = bridged_to_edge(stones, empty, goal)
+  var reached = group
+  for _ in 0..limit {
+    if reached.overlaps(one_bridge_short) { return true }
+    var seeds = reached
+    for direction in Direction.all { seeds = seeds.union(landings(reached, empty, direction)) }
+    grown = flood(seeds, stones)
+    if grown == reached { break }
+    reached = grown
+  }
+
+  reached.overlaps(Cells.along(goal))
+}
+
+// A bridge in some direction has one carrier that way, and the other in the next direction
+// clockwise. This returns the cells that have both of those among `carriers`.
+inline fn supported(carriers: Cells, direction: Direction) -> Cells {
+  carriers.shifted(direction.opposite).intersection(carriers.shifted(direction.clockwise.opposite))
+}
+
+// Returns the far ends of the safe bridges that could lead from these stones in one direction.
+inline fn landings(stones: Cells, empty: Cells, direction: Direction) -> Cells {
+  stones.intersection(supported(empty, direction)).shifted(direction).shifted(direction.clockwise)
+}
+
+fn bridged_to_edge(stones: Cells, empty: Cells, edge: Edge) -> Cells {
+  stones.intersection(supported(empty.intersection(Cells.along(edge)), toward(edge)))
+}
+
+table toward(edge: Edge) -> Direction {
+  :top    => :north_west
+  :bottom => :south_east
+  :left   => :south_west
+  :right  => :north_east
+}
+
+fn bridge_to(landing: Cell, direction: Direction) -> Bridge {
+  stone = step(step(landing, direction.opposite), direction.clockwise.opposite)
+  Bridge { stone, far_end: :stone(landing), carriers: carriers_from(stone, direction) }
+}
+
+fn edge_bridge(stone: Cell, edge: Edge) -> Bridge {
+  Bridge { stone, far_end: :edge(edge), carriers: carriers_from(stone, toward(edge)) }
+}
+
+fn carriers_from(stone: Cell, direction: Direction) -> (Cell, Cell) {
+  (a, b) = (step(stone, direction), step(stone, direction.clockwise))
+  (min(a, b), max(a, b))
+}
+
+fn step(cell: Cell, direction: Direction) -> Cell {
+  next_to(cell, direction) else panic("the shifts only find bridges that are on the board")
+}
