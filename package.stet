@@ -7,3 +7,4 @@ limits src/main.stet
 // The layers. Each one only computes, and none can import the command that's built on them.
 folder src/geometry restricted
 folder src/notation restricted
+folder src/search restricted
