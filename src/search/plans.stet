@@ -1,0 +1,244 @@
+// A plan says how to win against every defence. The search only proposes plans: one is reported
+// only after `is_sound` has accepted it, and it's proved that such a plan wins.
+pub module
+
+part proofs/plans
+
+import geometry/bitboard { Cells }
+import geometry/bridges { Bridge }
+import geometry/chains { has_won, is_winning_chain, winning_chain }
+import geometry/grid { Cell, Player }
+import geometry/positions { Position }
+
+pub data Plan { move: Cell, then: Sequel }
+
+// What the attacker does after a move.
+pub type Sequel =
+  // Answer a stone in one of these bridges with its other carrier, and any other stone by filling
+  // one of them. With no bridges left, the chain is complete.
+  | fill(bridges: List<Bridge>)
+  | answer(replies: List<Reply>, otherwise: Plan)
+
+// One plan that answers a stone on any of these cells.
+pub data Reply { defences: Cells, plan: Plan }
+
+// A win for the side to move, in at most `moves` of their own.
+pub type ForcedWin {
+  pub readonly position: Position,
+  pub readonly plan: Plan,
+  pub readonly moves: Int,
+}
+  claim game_at(@position).plan_wins(@plan, @moves)
+
+// Returns none if the plan doesn't pass the check.
+internal fn ForcedWin.checked(position: Position, take plan: Plan, moves: Int) -> ForcedWin? {
+  attacker = position.to_move
+  (own, empty) = (position.stones(attacker), position.empty_cells())
+  if not plan.is_sound(attacker, own, empty, moves) { return none }
+  prove could_be(position.stones(attacker.opponent), own, empty)
+  ForcedWin { position, plan, moves }
+}
+
+// The game as its rules give it, which is what the claims below are about.
+pub spec data Game { attacker: Player, own: Cells, theirs: Cells }
+
+pub spec fn game_at(position: Position) -> Game {
+  attacker = position.to_move
+  Game { attacker, own: position.stones(attacker), theirs: position.stones(attacker.opponent) }
+}
+
+pub spec fn Game.is_empty(self, cell: Cell) -> Bool { not @own.has(cell) and not @theirs.has(cell) }
+pub spec fn Game.after_move(self, cell: Cell) -> Game { Game { ..self, own: @own.plus(cell) } }
+
+pub spec fn Game.after_defence(self, cell: Cell) -> Game {
+  Game { ..self, theirs: @theirs.plus(cell) }
+}
+
+// Stones are never removed, so a defender who has no chain now didn't get there first.
+pub spec fn Game.is_won(self) -> Bool {
+  has_won(@own, @attacker) and not has_won(@theirs, @attacker.opponent)
+}
+
+// The attacker is to move, and wins in at most `moves` by following the plan.
+pub spec fn Game.plan_wins(self, plan: Plan, moves: Int) -> Bool {
+  decreases (max(moves, 0), 0)
+
+  moves > 0 and @is_empty(plan.move) and @after_move(plan.move).sequel_wins(plan.then, moves - 1)
+}
+
+// The defender is to move, and loses to the sequel whatever they play.
+pub spec fn Game.sequel_wins(self, sequel: Sequel, moves: Int) -> Bool {
+  decreases (max(moves, 0), 2)
+
+  match sequel {
+    :fill(bridges) => bridges.size <= moves and @bridges_win(bridges)
+    :answer(replies, otherwise) => {
+      @is_empty(otherwise.move) and every defence: Cell {
+        if @is_empty(defence) { @is_answered(defence, replies, otherwise, moves) }
+      }
+    }
+  }
+}
+
+pub spec fn Game.is_answered(
+  self,
+  defence: Cell,
+  replies: [Reply],
+  otherwise: Plan,
+  moves: Int,
+) -> Bool {
+  decreases (max(moves, 0), 1)
+
+  next = @after_defence(defence)
+  if replies.all(reply => not reply.defences.has(defence)) {
+    return next.plan_wins(otherwise, moves)
+  }
+
+  every reply in replies {
+    if reply.defences.has(defence) { next.plan_wins(reply.plan, moves) }
+  }
+}
+
+// The defender is to move. Every bridge is safe, and whichever way the attacker then follows the
+// rule for bridges, that's so again with one bridge fewer, until the game is won.
+pub spec fn Game.bridges_win(self, bridges: [Bridge]) -> Bool {
+  decreases bridges.size
+
+  if bridges.size == 0 { return @is_won() }
+  (every bridge in bridges { @is_safe(bridge) }) and every defence: Cell {
+    every at in 0..bridges.size {
+      every reply: Cell {
+        if @is_empty(defence) and is_bridge_reply(bridges, at, defence, reply) {
+          @after_defence(defence).after_move(reply).bridges_win(bridges.without(at))
+        }
+      }
+    }
+  }
+}
+
+pub spec fn Game.is_safe(self, bridge: Bridge) -> Bool {
+  (first, second) = bridge.carriers
+  first != second and @is_empty(first) and @is_empty(second)
+}
+
+// The reply fills the bridge at `at`, which has to be the one under attack if any is.
+pub spec fn is_bridge_reply(bridges: [Bridge], at: Int, defence: Cell, reply: Cell) -> Bool {
+  0 <= at < bridges.size
+    and carries(bridges[at], reply)
+    and reply != defence
+    and every other in 0..bridges.size {
+      if carries(bridges[other], defence) { other == at }
+    }
+}
+
+pub spec fn carries(bridge: Bridge, cell: Cell) -> Bool {
+  bridge.carriers.0 == cell or bridge.carriers.1 == cell
+}
+
+// These could be the defender's stones, given the attacker's and some cells that are empty.
+spec fn could_be(theirs: Cells, own: Cells, empty: Cells) -> Bool {
+  every cell: Cell {
+    (if theirs.has(cell) { not own.has(cell) and not empty.has(cell) })
+      and not (own.has(cell) and empty.has(cell))
+  }
+}
+
+spec fn always_wins(plan: Plan, attacker: Player, own: Cells, empty: Cells, moves: Int) -> Bool {
+  every theirs: Cells {
+    if could_be(theirs, own, empty) { Game { attacker, own, theirs }.plan_wins(plan, moves) }
+  }
+}
+
+// Checks a plan as if the defender held every cell that isn't in `own` or `empty`. That way, one
+// check covers all the defences that share a reply.
+fn Plan.is_sound(self, attacker: Player, own: Cells, empty: Cells, moves: Int) -> Bool {
+  claim if result { empty.has(@move) }
+  claim if result { always_wins(self, attacker, own, empty, moves) }
+
+  moves > 0
+    and empty.has(@move)
+    and @then.is_sound(attacker, own.plus(@move), empty.minus(@move), moves - 1)
+}
+
+fn Sequel.is_sound(self, attacker: Player, own: Cells, empty: Cells, moves: Int) -> Bool {
+  claim every theirs: Cells {
+    if result and could_be(theirs, own, empty) {
+      Game { attacker, own, theirs }.sequel_wins(self, moves)
+    }
+  }
+
+  match self {
+    :fill(bridges) => {
+      if bridges.size > moves or not are_safe_together(bridges, empty) { return false }
+      if not all_fillings_win(bridges, attacker, own) { return false }
+      prove every theirs: Cells {
+        if could_be(theirs, own, empty) { Game { attacker, own, theirs }.bridges_win(bridges) }
+      } by {
+        pairing_wins(Game { attacker, own, theirs }, bridges)
+      }
+
+      true
+    }
+    :answer(replies, otherwise) => {
+      var listed = Cells.empty()
+      for at, reply in replies {
+        invariant every cell: Cell {
+          listed.has(cell) == any i in 0..at { replies[i].defences.has(cell) }
+        }
+
+        invariant every i in 0..at {
+          always_wins(replies[i].plan, attacker, own, empty.difference(replies[i].defences), moves)
+        }
+
+        if not reply.plan.is_sound(attacker, own, empty.difference(reply.defences), moves) {
+          return false
+        }
+
+        listed = listed.union(reply.defences)
+      }
+
+      if not otherwise.is_sound(attacker, own, empty.intersection(listed), moves) { return false }
+      prove every theirs: Cells {
+        if could_be(theirs, own, empty) { Game { attacker, own, theirs }.sequel_wins(self, moves) }
+      } by {
+        replies_win(Game { attacker, own, theirs }, empty, replies, listed, otherwise, moves)
+      }
+
+      true
+    }
+  }
+}
+
+// Returns true if each bridge is safe, and no two share a carrier.
+fn are_safe_together(bridges: [Bridge], empty: Cells) -> Bool {
+  claim if result {
+    are_apart(bridges) and every bridge in bridges { bridge.is_safe(empty) }
+  }
+
+  var unused = empty
+  for at, bridge in bridges {
+    invariant are_apart(bridges[..at]) and every i in 0..at { bridges[i].is_safe(empty) }
+    invariant every cell: Cell {
+      if unused.has(cell) {
+        empty.has(cell) and every i in 0..at { not carries(bridges[i], cell) }
+      }
+    }
+
+    if not bridge.is_safe(unused) { return false }
+    unused = unused.difference(bridge.carrier_cells())
+  }
+
+  true
+}
+
+// Tries each way to take one carrier from every bridge.
+fn all_fillings_win(bridges: [Bridge], attacker: Player, own: Cells) -> Bool {
+  claim result == fillings_win(bridges, attacker, own)
+
+  bridge = bridges.first()
+    else return winning_chain(own, attacker) is not none
+      and winning_chain(Cells.all().difference(own), attacker.opponent) is none
+
+  all_fillings_win(bridges[1..], attacker, own.plus(bridge.carriers.0))
+    and all_fillings_win(bridges[1..], attacker, own.plus(bridge.carriers.1))
+}

@@ -1,0 +1,146 @@
+// Why a plan that passes the check wins the game.
+part of plans
+
+// A defence leaves alone the empty cells that its own reply was checked with.
+proof fn replies_win(
+  game: Game,
+  empty: Cells,
+  replies: List<Reply>,
+  listed: Cells,
+  otherwise: Plan,
+  moves: Int,
+) {
+  require could_be(game.theirs, game.own, empty), empty.has(otherwise.move)
+  require every cell: Cell {
+    listed.has(cell) == any reply in replies { reply.defences.has(cell) }
+  }
+
+  require every reply in replies {
+    always_wins(reply.plan, game.attacker, game.own, empty.difference(reply.defences), moves)
+  }
+
+  require always_wins(otherwise, game.attacker, game.own, empty.intersection(listed), moves)
+  claim game.sequel_wins(:answer(replies, otherwise), moves)
+
+  prove every defence: Cell {
+    if game.is_empty(defence) { game.is_answered(defence, replies, otherwise, moves) }
+  } by {
+    if not listed.has(defence) {
+      survives(game, empty, empty.intersection(listed), defence, otherwise, moves)
+    }
+
+    prove every reply in replies {
+      if reply.defences.has(defence) { game.after_defence(defence).plan_wins(reply.plan, moves) }
+    } by {
+      survives(game, empty, empty.difference(reply.defences), defence, reply.plan, moves)
+    }
+  }
+}
+
+proof fn survives(game: Game, empty: Cells, needed: Cells, defence: Cell, plan: Plan, moves: Int) {
+  require could_be(game.theirs, game.own, empty), game.is_empty(defence), not needed.has(defence)
+  require every cell: Cell {
+    if needed.has(cell) { empty.has(cell) }
+  }
+
+  require always_wins(plan, game.attacker, game.own, needed, moves)
+  claim game.after_defence(defence).plan_wins(plan, moves)
+
+  prove could_be(game.theirs.plus(defence), game.own, needed)
+}
+
+spec fn are_apart(bridges: [Bridge]) -> Bool {
+  every i in 0..bridges.size {
+    every j in 0..bridges.size {
+      if i != j {
+        not carries(bridges[i], bridges[j].carriers.0)
+          and not carries(bridges[i], bridges[j].carriers.1)
+      }
+    }
+  }
+}
+
+spec fn fillings_win(bridges: [Bridge], attacker: Player, own: Cells) -> Bool {
+  if bridges.size == 0 {
+    return has_won(own, attacker) and not has_won(Cells.all().difference(own), attacker.opponent)
+  }
+
+  fillings_win(bridges[1..], attacker, own.plus(bridges[0].carriers.0))
+    and fillings_win(bridges[1..], attacker, own.plus(bridges[0].carriers.1))
+}
+
+// The attacker gets one carrier of every bridge, whatever order the defender attacks them in.
+proof fn pairing_wins(game: Game, bridges: [Bridge]) {
+  require every cell: Cell { not (game.own.has(cell) and game.theirs.has(cell)) }
+  require are_apart(bridges), every bridge in bridges { game.is_safe(bridge) }
+  require fillings_win(bridges, game.attacker, game.own)
+  claim game.bridges_win(bridges)
+  decreases bridges.size
+
+  if bridges.size == 0 {
+    more_stones_still_win(game.theirs, Cells.all().difference(game.own), game.attacker.opponent)
+  } else {
+    prove every defence: Cell {
+      every at in 0..bridges.size {
+        every reply: Cell {
+          if game.is_empty(defence) and is_bridge_reply(bridges, at, defence, reply) {
+            game.after_defence(defence).after_move(reply).bridges_win(bridges.without(at))
+          }
+        }
+      }
+    } by {
+      any_bridge_can_be_first(bridges, game.attacker, game.own, at, reply)
+      other_bridges_stay_safe(game, bridges, at, defence, reply)
+      pairing_wins(game.after_defence(defence).after_move(reply), bridges.without(at))
+    }
+  }
+}
+
+proof fn other_bridges_stay_safe(
+  game: Game,
+  bridges: [Bridge],
+  at: Int,
+  defence: Cell,
+  reply: Cell,
+) {
+  require are_apart(bridges), every bridge in bridges { game.is_safe(bridge) }
+  require is_bridge_reply(bridges, at, defence, reply)
+  claim are_apart(bridges.without(at))
+  claim every bridge in bridges.without(at) {
+    game.after_defence(defence).after_move(reply).is_safe(bridge)
+  }
+}
+
+proof fn any_bridge_can_be_first(
+  bridges: [Bridge],
+  attacker: Player,
+  own: Cells,
+  at: Int,
+  cell: Cell,
+) {
+  require fillings_win(bridges, attacker, own), 0 <= at < bridges.size, carries(bridges[at], cell)
+  claim fillings_win(bridges.without(at), attacker, own.plus(cell))
+
+  if at == 0 {
+    prove bridges.without(at) == bridges[1..]
+  } else {
+    (first, second) = bridges[0].carriers
+    any_bridge_can_be_first(bridges[1..], attacker, own.plus(first), at - 1, cell)
+    any_bridge_can_be_first(bridges[1..], attacker, own.plus(second), at - 1, cell)
+    prove bridges.without(at)[1..] == bridges[1..].without(at - 1)
+    prove own.plus(first).plus(cell) == own.plus(cell).plus(first)
+    prove own.plus(second).plus(cell) == own.plus(cell).plus(second)
+  }
+}
+
+proof fn more_stones_still_win(fewer: Cells, more: Cells, player: Player) {
+  require every cell: Cell {
+    if fewer.has(cell) { more.has(cell) }
+  }
+
+  claim if has_won(fewer, player) { has_won(more, player) }
+
+  prove every path: List<Cell> {
+    if is_winning_chain(path, fewer, player) { is_winning_chain(path, more, player) }
+  }
+}
