@@ -3,6 +3,45 @@ import server/scenarios { CommandResult, run_command, start_command }
 
 const finished_game = "a1 k1 a2 k2 a3 k3 a4 k4 a5 k5 a6 k6 a7 k7 a8 k8 a9 k9 a10 k10 a11"
 
+// White wins in 3, by two bridges.
+const two_bridges = """
+  . . . . . . . . . . .
+   . . . . . . . . . . .
+    . . . . . . . . . . X
+     . . . . . . X . X X .
+      . . . X . O X O X X X
+       X O . O O O O O O X .
+        . . . X . X . X O O O
+         . . . . X . . O X . .
+          . . . . . . . O . . .
+           . . . . O . . . . . .
+            . . . . . . . . . . .
+  White to move
+  """
+
+// Black wins in 4, by a threat that isn't a bridge.
+const two_threats = """
+  . . . . . . . . O X .
+   . . . . . . . O X . .
+    . . . . X O O X . . .
+     . . . O X O X . . . .
+      . . . X O . . . . . .
+       . . . X O X O . . . .
+        . . . X O O X . . . .
+         . . O X . . . . . . .
+          . . X O . . . . . . .
+           . . X . . . . . . . .
+            . . O . . . . . . . .
+  """
+
+// Runs the tool on an unfinished game, and returns what it says below the board.
+fn answer(arguments: Str, input: Str, exit_code: u8 = 0) -> Text {
+  result = run_command(arguments, input: input)
+  expect (result.exit_code, result.stderr) == (exit_code, "")
+  (_, below) = result.stdout.cut_text("Nobody has won yet.\n")
+  below?.trim_suffix("\n") else panic("the game should be unfinished")
+}
+
 fn with_tool(scene: fn()) {
   scenarios.run(main, autostart: false, files: [("game", finished_game)], scene)
 }
@@ -34,12 +73,64 @@ test "a finished game shows its winner and the chain" with scenarios {
   })
 }
 
+test "a win by bridges has a reply to a stone in each carrier" with scenarios {
+  expected = """
+    White wins in 3 moves, starting with b7.
+
+    White b7, then fills a7/a8 c6/c7
+      if Black a7: White a8, then fills c6/c7
+      if Black a8: White a7, then fills c6/c7
+      if Black c6: White c7, then fills a7/a8
+      if Black c7: White c6, then fills a7/a8
+      if Black elsewhere: White a7, then fills c6/c7
+
+    Bridges relied on (answer a stone in one carrier with the other):
+      a7/a8 joins b7 to the left edge
+      c6/c7 joins b7 to d6
+    """
+  with_tool(() => { expect answer("", two_bridges) == expected })
+}
+
+test "a win is only found within the depth" with scenarios {
+  expected = """
+    Black wins in 4 moves, starting with b11.
+
+    Black b11
+      if White e1 e2: Black f2, then fills f1/g1
+      if White f1: Black d2, then fills d1/e1 e2/d3
+      if White elsewhere: Black e2, then fills e1/f1
+
+    Bridges relied on (answer a stone in one carrier with the other):
+      f1/g1 joins f2 to the top edge
+      d1/e1 joins d2 to the top edge
+      e2/d3 joins d2 to e3
+      e1/f1 joins e2 to the top edge
+    """
+  with_tool(() => {
+    expect answer("--depth 4", two_threats) == expected
+    expect answer("", two_threats) == "Black has no forced win within 3 moves."
+    expect answer("-d 9", "f6 swap") == "Black has no forced win within 9 moves."
+  })
+}
+
+test "a win in one move needs no replies" with scenarios {
+  expected =
+    "Black wins in 1 move, starting with a11.\n\nBlack a11 connects\n\nIt relies on no bridges."
+  with_tool(() => {
+    expect answer("", finished_game.trim_suffix("a11")) == expected
+  })
+}
+
 test "input that can't be read ends with a message and 2" with scenarios {
   with_tool(() => {
     expect run_command("x")
       == CommandResult { exit_code: 2, stderr: "hex: \"x\": no such file or folder\n" }
     expect run_command("", input: "f6\nf6")
       == CommandResult { exit_code: 2, stderr: "hex: line 2: f6 already has a stone\n" }
+    expect run_command("game --depth {each(0, 10)}") == CommandResult {
+      exit_code: 2,
+      stderr: "hex: --depth: has to be from 1 to 9 (see --help)\n",
+    }
   })
 }
 

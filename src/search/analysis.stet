@@ -1,0 +1,31 @@
+// The questions that can be asked about a game that nobody has won yet.
+pub module
+
+import geometry/grid { Cell }
+import geometry/positions { Position }
+import ./attacks { Attack, Moves, max_depth }
+import ./planner { write_plan }
+import ./plans { ForcedWin }
+import ./solver { Solver }
+
+// The most moves that the winner may take.
+pub type Depth = Int where 1 <= it <= max_depth, "has to be from 1 to 9"
+
+// Keeps what it learns from one question for the next.
+pub type Analyst { solver: Solver }
+
+pub fn Analyst.new() -> Analyst { Analyst { solver: Solver() } }
+
+// Returns a quickest win for the side to move.
+pub fn Analyst.forced_win(edit self, position: Position, depth: Depth) -> ForcedWin? {
+  claim if result is some(win) { win.position == position }
+
+  win = try @solver.quickest_win(Attack(position, position.to_move), depth)
+  @confirm(position, win.first_move, win.moves)
+}
+
+// Every win that's reported goes through here.
+fn Analyst.confirm(edit self, position: Position, move: Cell, moves: Moves) -> ForcedWin {
+  plan = write_plan(edit @solver, Attack(position, position.to_move), move, moves)
+  ForcedWin.checked(position, plan, moves) else panic("the search found a win that doesn't hold")
+}
