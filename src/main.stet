@@ -10,10 +10,15 @@ import ./report
 data Options {
   file: cli.FileOrDash?,  // the position, which is otherwise read from standard input
   depth: Depth = 3,       // the most moves that a win may take, from 1 to 9
+  puzzle: Bool,           // check that exactly one first move wins, and exit with 1 if not
+  moves: Bool,            // list every move that keeps a win alive
 }
 
 Options is cli.Cli { file as "FILE", depth as "-d --depth N" }
 
+data Answer { text: Text, is_bad_puzzle: Bool }
+
+const bad_puzzle: u8 = 1
 const bad_input: u8 = 2
 const lost_output: u8 = 3
 
@@ -22,12 +27,25 @@ fn read_input(file: cli.FileOrDash?) -> List<u8> {
   input.read_all()
 }
 
-fn analyze(position: Position, options: Options) -> Text {
-  if position.victory() is some(victory) { return report.victory(position, victory) }
+fn analyze(position: Position, options: Options) -> Answer {
+  if position.victory() is some(victory) {
+    return Answer { text: report.victory(position, victory), is_bad_puzzle: options.puzzle }
+  }
 
-  var analyst = Analyst()
-  win = analyst.forced_win(position, options.depth)
-  report.open_game(position) + report.forced_win(position, options.depth, win)
+  depth = options.depth
+  var analyst = Analyst(), sections = List<Text>(), is_bad_puzzle = false
+  if options.puzzle or options.moves {
+    wins = analyst.winning_moves(position, depth)
+    is_bad_puzzle = options.puzzle and wins.size != 1
+    if options.puzzle { sections.push(report.puzzle(position, depth, wins)) }
+    if options.moves { sections.push(report.winning_moves(position, depth, wins)) }
+  }
+
+  if sections.is_empty() {
+    sections.push(report.forced_win(position, depth, analyst.forced_win(position, depth)))
+  }
+
+  Answer { text: report.open_game(position) + sections.join("\n"), is_bad_puzzle }
 }
 
 fn report_error(exit_code: u8, message: Str) -> u8 {
@@ -41,10 +59,10 @@ fn main() -> u8 {
     return report_error(bad_input, e.message())
   }
 
-  output = analyze(position, options)
-  io.with_stdout(add => add(output)) catch e {
+  answer = analyze(position, options)
+  io.with_stdout(add => add(answer.text)) catch e {
     return report_error(lost_output, "the output is incomplete: {e}")
   }
 
-  0
+  if answer.is_bad_puzzle { bad_puzzle } else { 0 }
 }

@@ -121,6 +121,31 @@ test "a win in one move needs no replies" with scenarios {
   })
 }
 
+test "a puzzle is sound only if exactly one first move wins" with scenarios {
+  with_tool(() => {
+    expect answer("--puzzle -d 4", two_threats)
+      == "The puzzle is sound: b11 is the only first move that wins within 4 moves."
+    expect answer("--puzzle", two_threats, exit_code: 1)
+      == "The puzzle has no solution. Black has no forced win within 3 moves."
+    expect answer("--puzzle", two_bridges, exit_code: 1)
+      == "The puzzle has more than one solution. "
+        + "White has 2 winning moves within 3 moves:\n  in 3 moves: b7 c7"
+    expect answer("--puzzle -d 2", "{finished_game.trim_suffix("a11")} k11 b10")
+      == "The puzzle is sound: a11 is the only first move that wins within 2 moves.\n"
+        + "It needs only 1 move."
+    expect run_command("--puzzle game").exit_code == 1
+  })
+}
+
+test "the winning moves are listed by how long they take" with scenarios {
+  with_tool(() => {
+    expect answer("--moves -d 4", two_bridges)
+      == "White has 7 winning moves within 4 moves:\n"
+        + "  in 3 moves: b7 c7\n  in 4 moves: a5 b5 c6 a7 b8"
+    expect answer("--moves -d 2", two_bridges) == "White has no forced win within 2 moves."
+  })
+}
+
 test "input that can't be read ends with a message and 2" with scenarios {
   with_tool(() => {
     expect run_command("x")

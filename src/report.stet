@@ -15,10 +15,40 @@ pub fn victory(position: Position, found: Victory) -> Text {
 
 pub fn forced_win(position: Position, depth: Depth, found: ForcedWin?) -> Text {
   win = found else return no_win(position, depth)
-  headline = "{player_name(position.to_move)} wins in {win.moves.with_noun("move", "moves")}"
+  headline = "{player_name(position.to_move)} wins in {move_count(win.moves)}"
   "{headline}, starting with {cell_name(win.plan.move)}.\n\n{solution.describe(win)}"
 }
 
+pub fn winning_moves(position: Position, depth: Depth, wins: [ForcedWin]) -> Text {
+  if wins.is_empty() { return no_win(position, depth) }
+
+  count = wins.size.with_noun("winning move", "winning moves")
+  "{player_name(position.to_move)} has {count} within {move_count(depth)}:\n{by_length(wins)}"
+}
+
+pub fn puzzle(position: Position, depth: Depth, wins: [ForcedWin]) -> Text {
+  match wins {
+    [] => "The puzzle has no solution. {no_win(position, depth)}"
+    [win] => {
+      verdict = "The puzzle is sound: {cell_name(win.plan.move)} is the only first move that wins within {move_count(depth)}.\n"
+      if win.moves < depth { "{verdict}It needs only {move_count(win.moves)}.\n" } else { verdict }
+    }
+    else => "The puzzle has more than one solution. {winning_moves(position, depth, wins)}"
+  }
+}
+
+// The wins have to be in order of length.
+fn by_length(wins: [ForcedWin]) -> Text {
+  var text = ""
+  for group in wins.chunks_by(win => win.moves) {
+    text.add("  in {move_count(group[0].moves)}: {cell_names(group.map(win => win.plan.move))}\n")
+  }
+
+  text
+}
+
+fn move_count(moves: Int) -> Text { moves.with_noun("move", "moves") }
+
 fn no_win(position: Position, depth: Depth) -> Text {
-  "{player_name(position.to_move)} has no forced win within {depth.with_noun("move", "moves")}.\n"
+  "{player_name(position.to_move)} has no forced win within {move_count(depth)}.\n"
 }

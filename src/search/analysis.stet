@@ -24,6 +24,26 @@ pub fn Analyst.forced_win(edit self, position: Position, depth: Depth) -> Forced
   @confirm(position, win.first_move, win.moves)
 }
 
+// Returns a win for each first move that has one, as quick as that move allows. The quickest come
+// first.
+pub fn Analyst.winning_moves(edit self, position: Position, depth: Depth) -> List<ForcedWin> {
+  claim every win in result { win.position == position and win.moves <= depth }
+
+  attack = Attack(position, position.to_move)
+  quickest = @solver.quickest_win(attack, depth) else return []
+  var wins = List<ForcedWin>(), undecided = position.empty_cells()
+  for moves in quickest.moves..=depth {
+    for move in undecided.list() {
+      if @solver.defend(attack.after_move(move), moves - 1) is :forced(_) {
+        wins.push(@confirm(position, move, moves))
+        undecided = undecided.minus(move)
+      }
+    }
+  }
+
+  wins
+}
+
 // Every win that's reported goes through here.
 fn Analyst.confirm(edit self, position: Position, move: Cell, moves: Moves) -> ForcedWin {
   plan = write_plan(edit @solver, Attack(position, position.to_move), move, moves)

@@ -6,3 +6,15 @@ test "a win is reported exactly when the model has one, and is as quick" (seed: 
   needed = model.moves_to_win(position.to_move)
   expect analyst.forced_win(position, depth)?.moves == (if needed <= depth { needed } else { none })
 }
+
+test "the winning moves are the model's, each with its own length" (seed: u32, depth: Depth) {
+  position = small_position(seed)
+  var model = Model(position, position.to_move), analyst = Analyst(), expected = List<(Int, Int)>()
+  for move in position.empty_cells().list() {
+    needed = model.moves_to_win_after(move, position.to_move)
+    if needed <= depth { expected.push((needed, move)) }
+  }
+
+  wins = analyst.winning_moves(position, depth)
+  expect wins.map(win => (win.moves, Int(win.plan.move))) == expected.sorted()
+}
