@@ -12,6 +12,7 @@ data Options {
   depth: Depth = 3,       // the most moves that a win may take, from 1 to 9
   puzzle: Bool,           // check that exactly one first move wins, and exit with 1 if not
   moves: Bool,            // list every move that keeps a win alive
+  defences: Bool,         // list every defence that holds out longest
 }
 
 Options is cli.Cli { file as "FILE", depth as "-d --depth N" }
@@ -41,11 +42,34 @@ fn analyze(position: Position, options: Options) -> Answer {
     if options.moves { sections.push(report.winning_moves(position, depth, wins)) }
   }
 
+  if options.defences {
+    sections.append(defence_sections(edit analyst, position, depth))
+  }
+
   if sections.is_empty() {
     sections.push(report.forced_win(position, depth, analyst.forced_win(position, depth)))
   }
 
   Answer { text: report.open_game(position) + sections.join("\n"), is_bad_puzzle }
+}
+
+// If the side to move has a win, it's the opponent who defends, against each quickest first move.
+fn defence_sections(edit analyst: Analyst, position: Position, depth: Depth) -> List<Text> {
+  quickest = analyst.forced_win(position, depth)
+    else return [report.defences(position, depth, analyst.longest_defences(position, depth))]
+
+  var sections = List<Text>()
+  for win in analyst.winning_moves(position, quickest.moves) {
+    var section = report.headline(win)
+    if win.moves > 1 {
+      next = position.after(win.plan.move)
+      section += report.defences(next, depth, analyst.longest_defences(next, depth))
+    }
+
+    sections.push(section)
+  }
+
+  sections
 }
 
 fn report_error(exit_code: u8, message: Str) -> u8 {

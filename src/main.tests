@@ -146,6 +146,32 @@ test "the winning moves are listed by how long they take" with scenarios {
   })
 }
 
+test "if the side to move wins, the defences are to each quickest first move" with scenarios {
+  expected = """
+    White wins in 3 moves, starting with b7.
+    Whatever Black plays, White then needs 2 moves.
+
+    White wins in 3 moves, starting with c7.
+    Whatever Black plays, White then needs 2 moves.
+    """
+  with_tool(() => {
+    expect answer("--defences -d 4", two_bridges) == expected
+    expect answer("--defences", finished_game.trim_suffix("a11"))
+      == "Black wins in 1 move, starting with a11."
+  })
+}
+
+test "otherwise the defences are those of the side to move" with scenarios {
+  with_tool(() => {
+    expect answer("--defences", "{two_threats}\nb11")
+      == "White holds out longest by: f1\nBlack then needs 3 moves."
+    expect answer("--defences -d 4", "{two_threats}\na1")
+      == "White stops Black from winning within 4 moves by: d1 e1 f1 g1 d2 e2 f2 d3 b11"
+    expect answer("--defences", "f6")
+      == "Whatever White plays, Black has no forced win within 3 moves."
+  })
+}
+
 test "input that can't be read ends with a message and 2" with scenarios {
   with_tool(() => {
     expect run_command("x")

@@ -2,7 +2,7 @@
 import geometry/positions { Position, Victory }
 import notation/diagram { draw, draw_board }
 import notation/names { cell_name, cell_names, player_name }
-import search/analysis { Depth }
+import search/analysis { Defences, Depth }
 import search/plans { ForcedWin }
 import ./solution
 
@@ -15,8 +15,7 @@ pub fn victory(position: Position, found: Victory) -> Text {
 
 pub fn forced_win(position: Position, depth: Depth, found: ForcedWin?) -> Text {
   win = found else return no_win(position, depth)
-  headline = "{player_name(position.to_move)} wins in {move_count(win.moves)}"
-  "{headline}, starting with {cell_name(win.plan.move)}.\n\n{solution.describe(win)}"
+  "{headline(win)}\n{solution.describe(win)}"
 }
 
 pub fn winning_moves(position: Position, depth: Depth, wins: [ForcedWin]) -> Text {
@@ -35,6 +34,25 @@ pub fn puzzle(position: Position, depth: Depth, wins: [ForcedWin]) -> Text {
     }
     else => "The puzzle has more than one solution. {winning_moves(position, depth, wins)}"
   }
+}
+
+// `position` has the defender to move.
+pub fn defences(position: Position, depth: Depth, found: Defences) -> Text {
+  defender = player_name(position.to_move)
+  attacker = player_name(position.to_move.opponent)
+  match found {
+    :escape(cells) if cells.size == position.empty_cells().size() =>
+      "Whatever {defender} plays, {attacker} has no forced win within {move_count(depth)}.\n"
+    :escape(cells) => "{defender} stops {attacker} from winning within {move_count(depth)} by: {cell_names(cells)}\n"
+    :delay(cells, moves) if cells.size == position.empty_cells().size() =>
+      "Whatever {defender} plays, {attacker} then needs {move_count(moves)}.\n"
+    :delay(cells, moves) => "{defender} holds out longest by: {cell_names(cells)}\n{attacker} then needs {move_count(moves)}.\n"
+  }
+}
+
+pub fn headline(win: ForcedWin) -> Text {
+  winner = player_name(win.position.to_move)
+  "{winner} wins in {move_count(win.moves)}, starting with {cell_name(win.plan.move)}.\n"
 }
 
 // The wins have to be in order of length.

@@ -11,6 +11,11 @@ import ./solver { Solver }
 // The most moves that the winner may take.
 pub type Depth = Int where 1 <= it <= max_depth, "has to be from 1 to 9"
 
+pub type Defences =
+  | escape(cells: List<Cell>)  // After these, the opponent has no win within the depth.
+  // Every move loses, and these take the most moves to beat.
+  | delay(cells: List<Cell>, moves: Int)
+
 // Keeps what it learns from one question for the next.
 pub type Analyst { solver: Solver }
 
@@ -42,6 +47,22 @@ pub fn Analyst.winning_moves(edit self, position: Position, depth: Depth) -> Lis
   }
 
   wins
+}
+
+// Returns the moves for the side to move that put off the opponent's win the longest.
+pub fn Analyst.longest_defences(edit self, position: Position, depth: Depth) -> Defences {
+  var escapes = List<Cell>(), longest = List<Cell>(), most_moves = 0
+  for cell in position.empty_cells().list() {
+    win = @forced_win(position.after(cell), depth) else {
+      escapes.push(cell)
+      continue
+    }
+
+    if win.moves > most_moves { (longest, most_moves) = ([], win.moves) }
+    if win.moves == most_moves { longest.push(cell) }
+  }
+
+  if escapes.is_empty() { :delay(longest, most_moves) } else { :escape(escapes) }
 }
 
 // Every win that's reported goes through here.
