@@ -22,6 +22,20 @@ echo 'a1 k1 a2 k2 a3 k3 a4 k4 a5 k5 a6 k6 a7 k7 a8 k8 a9 k9 a10 k10 a11' > game
 expect_exit 0 "$PROGRAM" game
 expect_text out 'Black has won.'
 
+expect_exit 1 "$PROGRAM" --puzzle game
+
+# The deepest search, on a game that needs all of it.
+cat > deep <<END
+g6 g7 f8 f7 i6 h7 i7 j5 i5 h8 i8 i9 h9 j4 i4 g10
+END
+expect_exit 0 "$PROGRAM" --depth 9 deep
+expect_text out 'Black wins in 9 moves'
+
+# Input has no size limit.
+yes '# a comment' | head -n 1000000 | cat - game > long
+expect_exit 0 "$PROGRAM" long
+expect_text out 'Black has won.'
+
 expect_exit 2 "$PROGRAM" missing
 expect_text err 'no such file or folder'
 

@@ -60,8 +60,16 @@ test "the bridges that are found are safe, and any way to fill them makes a chai
 
   bridges = bridges_across(stones, empty, player, 9) else return
   expect bridges.is_empty() == (winning_chain(stones, player) is not none)
+  original = stones
   for bridge in bridges {
-    expect bridge.is_safe(empty)
+    expect bridge.is_safe(empty) and original.has(bridge.stone)
+    beside_far_end = match bridge.far_end {
+      :stone(cell) => Cells.only(cell).intersection(original).neighbors()
+      :edge(edge) => Cells.along(edge)
+    }
+
+    expect Cells.only(bridge.stone).neighbors().intersection(beside_far_end)
+      == bridge.carrier_cells()
     empty = empty.difference(bridge.carrier_cells())
     stones = stones.plus(if rng.below(2) == 0 { bridge.carriers.0 } else { bridge.carriers.1 })
   }

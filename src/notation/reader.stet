@@ -18,7 +18,9 @@ pub fn Unreadable.message(self) -> Text {
 data Line { number: Int, text: Str }
 
 pub fn read_position(text: Str) -> Position fails Unreadable {
-  lines = meaningful_lines(text)
+  // Text that's copied from a web page often has no-break spaces.
+  plain = text.replace("\u{a0}", " ")
+  lines = meaningful_lines(plain)
   if lines.is_empty() { fail Unreadable.no_position }
 
   moves_start = lines.find_where(line => looks_like_moves(line.text)) else lines.size

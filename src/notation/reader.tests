@@ -17,6 +17,7 @@ fn diagram_with(rows: [Str]) -> Text {
 test "a diagram may have either set of marks, with or without spaces and labels" {
   rows = each(
     ["XO.........", "..........X"],
+    ["X\u{a0}O.........", "\u{a0}..........X"],
     ["b w . . . . . . . . .", " . . . . . . . . . . B"],
     ["A B C D E F G H I J K\n1 x o . . . . . . . . . 1", "\t2 . . . . . . . . . . x 2"],
   )

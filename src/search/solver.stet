@@ -16,7 +16,7 @@ internal type Outcome =
   | refuted(by: Cell)
   | too_far  // There would be no win even with no defence.
 
-// Forgetting what's known only costs time, and keeps a long search to a few hundred megabytes.
+// Forgetting what's known only costs time, and keeps a long search to about 130 MB.
 const max_remembered = 1_000_000
 
 internal type Solver {
