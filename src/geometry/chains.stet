@@ -21,17 +21,43 @@ pub spec fn has_won(stones: Cells, player: Player) -> Bool {
   any path: List<Cell> { is_winning_chain(path, stones, player) }
 }
 
+// The flood has each stone among the seeds, and each stone that touches one that it has.
+spec fn is_full_flood(flooded: Cells, seeds: Cells, stones: Cells) -> Bool {
+  every cell: Cell {
+    if stones.has(cell) and (seeds.has(cell) or flooded.neighbors().has(cell)) { flooded.has(cell) }
+  }
+}
+
+// Every full flood has all of these cells, so none of them was reached without a chain.
+spec fn has_no_extras(reached: Cells, seeds: Cells, stones: Cells) -> Bool {
+  every flooded: Cells {
+    if is_full_flood(flooded, seeds, stones) {
+      every cell: Cell {
+        if reached.has(cell) { flooded.has(cell) }
+      }
+    }
+  }
+}
+
 // Returns the stones among `seeds`, and every stone that a chain joins to one of them.
 pub fn flood(seeds: Cells, stones: Cells) -> Cells {
   claim every cell: Cell {
     if result.has(cell) { stones.has(cell) }
   }
 
+  claim is_full_flood(result, seeds, stones) and has_no_extras(result, seeds, stones)
+
   var reached = seeds.intersection(stones)
   loop {
     invariant every cell: Cell {
       if reached.has(cell) { stones.has(cell) }
     }
+
+    invariant every cell: Cell {
+      if seeds.has(cell) and stones.has(cell) { reached.has(cell) }
+    }
+
+    invariant has_no_extras(reached, seeds, stones)
 
     grown = grow(reached, stones)
     if grown == reached { return reached }
