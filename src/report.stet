@@ -29,7 +29,8 @@ pub fn puzzle(position: Position, depth: Depth, wins: [ForcedWin]) -> Text {
   match wins {
     [] => "The puzzle has no solution. {no_win(position, depth)}"
     [win] => {
-      verdict = "The puzzle is sound: {cell_name(win.plan.move)} is the only first move that wins within {move_count(depth)}.\n"
+      verdict = "The puzzle is sound: {cell_name(win.plan.move)} is the only first move "
+        + "that wins within {move_count(depth)}.\n"
       if win.moves < depth { "{verdict}It needs only {move_count(win.moves)}.\n" } else { verdict }
     }
     else => "The puzzle has more than one solution. {winning_moves(position, depth, wins)}"
@@ -43,10 +44,12 @@ pub fn defences(position: Position, depth: Depth, found: Defences) -> Text {
   match found {
     :escape(cells) if cells.size == position.empty_cells().size() =>
       "Whatever {defender} plays, {attacker} has no forced win within {move_count(depth)}.\n"
-    :escape(cells) => "{defender} stops {attacker} from winning within {move_count(depth)} by: {cell_names(cells)}\n"
+    :escape(cells) => "{defender} stops {attacker} from winning within {move_count(depth)} "
+      + "by: {cell_names(cells)}\n"
     :delay(cells, moves) if cells.size == position.empty_cells().size() =>
       "Whatever {defender} plays, {attacker} then needs {move_count(moves)}.\n"
-    :delay(cells, moves) => "{defender} holds out longest by: {cell_names(cells)}\n{attacker} then needs {move_count(moves)}.\n"
+    :delay(cells, moves) => "{defender} holds out longest by: {cell_names(cells)}\n"
+      + "{attacker} then needs {move_count(moves)}.\n"
   }
 }
 
