@@ -21,3 +21,17 @@
 5. No win within the depth is missed, so a puzzle that's called sound has no second solution, and
    the lists of winning moves and of longest defences are complete.
 6. The position that's analyzed is the one that I pasted. What can't be read is refused.
+
+## Other rules that a user would notice
+- The first move that's shown is one of the quickest. Later replies always win in time, but one
+  that's shared by several defences isn't always the quickest against each.
+- Defences that escape a win within the depth all count as the longest, since nothing is known
+  beyond it.
+- A finished game is drawn with its winning chain in capitals, and the other stones in lower case.
+  The chain is a shortest one. No option adds anything, and `--puzzle` exits with 1.
+- A puzzle whose only solution is quicker than the depth is sound, and the answer says how quick it
+  is.
+- `--puzzle`, `--moves` and `--defences` may be combined, and are printed in place of the solution.
+- Empty input is refused, and so is a move after a win or a resignation. A resignation doesn't count
+  as a win.
+- A diagram may have any number of stones of each color, but a row number has to be the right one.
