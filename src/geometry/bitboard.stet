@@ -62,9 +62,18 @@ pub fn Cells.is_empty(self) -> Bool {
 
 pub fn Cells.size(self) -> Int { @bits.count_ones() }
 
+pub spec fn is_only(cell: Cell, cells: Cells) -> Bool {
+  every other: Cell { cells.has(other) == (other == cell) }
+}
+
 // Returns the cell that comes first in reading order.
 pub fn Cells.first(self) -> Cell? {
   claim if result is some(cell) { @has(cell) } else { @is_empty() }
+  claim if result is some(cell) {
+    every other: Cell {
+      if @has(other) { cell <= other }
+    }
+  }
 
   Cell.of(@bits.trailing_zeros())
 }
@@ -91,10 +100,32 @@ pub fn Cells.plus(self, cell: Cell) -> Cells { @union(Cells.only(cell)) }
 pub fn Cells.minus(self, cell: Cell) -> Cells { @difference(Cells.only(cell)) }
 pub fn Cells.overlaps(self, other: Cells) -> Bool { not @intersection(other).is_empty() }
 
+// No cell is repeated, either.
+pub spec fn is_in_reading_order(cells: [Cell]) -> Bool {
+  every later in 0..cells.size {
+    every at in 0..later { cells[at] < cells[later] }
+  }
+}
+
 // Returns the cells in reading order.
 pub fn Cells.list(self) -> List<Cell> {
+  claim every cell: Cell { result.has(cell) == @has(cell) }
+  claim is_in_reading_order(result)
+  claim result.size == @size()
+
   var cells = List<Cell>(), rest = self
   while rest.first() is some(cell) {
+    invariant every other: Cell { @has(other) == (cells.has(other) or rest.has(other)) }
+    invariant every listed in cells {
+      every other: Cell {
+        if rest.has(other) { listed < other }
+      }
+    }
+
+    invariant is_in_reading_order(cells)
+    invariant cells.size + rest.size() == @size()
+
+    proof one_fewer(rest, cell)
     cells.push(cell)
     rest = rest.minus(cell)
   }
@@ -151,4 +182,33 @@ spec fn has_one_around(cells: Cells, cell: Cell) -> Bool {
 
 proof fn six_cells_touch(cells: Cells, cell: Cell) {
   claim has_one_around(cells, cell) == any other: Cell { cells.has(other) and touches(other, cell) }
+}
+
+pub proof fn size_is_one(cells: Cells, cell: Cell) {
+  require cells.has(cell)
+  claim (cells.size() == 1) == is_only(cell, cells)
+
+  rest = cells.minus(cell)
+  one_fewer(cells, cell)
+  only_zero_has_no_bits(rest.bits.low)
+  only_zero_has_no_bits(rest.bits.high)
+  prove (rest.size() == 0) == rest.is_empty()
+}
+
+proof fn only_zero_has_no_bits(word: u64) { claim (word.count_ones() == 0) == (word == 0) by bits }
+
+proof fn one_fewer(cells: Cells, cell: Cell) {
+  require cells.has(cell)
+  claim cells.minus(cell).size() == cells.size() - 1
+
+  if cell < 64 {
+    one_bit_fewer(cells.bits.low, cell)
+  } else {
+    one_bit_fewer(cells.bits.high, cell - 64)
+  }
+}
+
+proof fn one_bit_fewer(word: u64, at: Int) {
+  require 0 <= at < 64, (word >> at) & 1 == 1
+  claim (word & ~(u64(1) << at)).count_ones() == word.count_ones() - 1 by bits
 }

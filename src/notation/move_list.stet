@@ -1,6 +1,7 @@
 // Move lists, such as "1. f6 2. swap 3. e7".
 
-import geometry/grid { Cell }
+import geometry/chains { has_won }
+import geometry/grid { Cell, Player }
 import geometry/positions { Position }
 import ./names { parse_cell }
 import ./problems { Problem }
@@ -36,7 +37,28 @@ internal fn Game.play_line(edit self, line: Str) {
   }
 }
 
+// Nothing may follow a resignation, and only a resignation may follow a win.
+spec fn Game.allows(self, move: Move) -> Bool {
+  is_open = Player.all.all(player => not has_won(@position.stones(player), player))
+  not @has_resigned and match move {
+    :stone(cell) => is_open and @position.empty_cells().has(cell)
+    :swap_pieces | :swap_sides => is_open and @position.is_second_move() and not @has_swapped
+    :resign => true
+  }
+}
+
 fn Game.play(edit self, move: Move) {
+  claim succeeds == (old self).allows(move)
+  claim if succeeds {
+    match move {
+      :stone(cell) => self == Game { ..old self, position: (old @position).after(cell) }
+      :swap_pieces =>
+        @position == (old @position).after_swap() and @has_swapped and not @has_resigned
+      :swap_sides => self == Game { ..old self, has_swapped: true }
+      :resign => self == Game { ..old self, has_resigned: true }
+    }
+  }
+
   if @has_resigned { fail Problem.already_resigned }
   if move != :resign and @position.victory() is some(victory) {
     fail Problem.already_won(victory.winner)
