@@ -17,6 +17,12 @@ pub spec fn is_winning_chain(path: [Cell], stones: Cells, player: Player) -> Boo
     and is_on_edge(path[path.size - 1], player.last_edge)
 }
 
+pub spec fn is_shortest_winning_chain(path: [Cell], stones: Cells, player: Player) -> Bool {
+  is_winning_chain(path, stones, player) and every other: List<Cell> {
+    if is_winning_chain(other, stones, player) { path.size <= other.size }
+  }
+}
+
 pub spec fn has_won(stones: Cells, player: Player) -> Bool {
   any path: List<Cell> { is_winning_chain(path, stones, player) }
 }
@@ -68,7 +74,7 @@ pub fn flood(seeds: Cells, stones: Cells) -> Cells {
 // Returns a shortest chain from the player's first edge to their last, if there is one.
 pub fn winning_chain(stones: Cells, player: Player) -> List<Cell>? {
   claim (result is not none) == has_won(stones, player)
-  claim if result is some(path) { is_winning_chain(path, stones, player) }
+  claim if result is some(path) { is_shortest_winning_chain(path, stones, player) }
 
   start = stones.intersection(Cells.along(player.first_edge))
   chain_between(start, Cells.along(player.last_edge), stones)
@@ -78,19 +84,20 @@ fn grow(reached: Cells, stones: Cells) -> Cells {
   reached.union(reached.neighbors().intersection(stones))
 }
 
+spec fn leads_between(path: [Cell], start: Cells, goal: Cells, stones: Cells) -> Bool {
+  is_chain(path, stones) and start.has(path[0]) and goal.has(path[path.size - 1])
+}
+
 // Floods outward a step at a time, and traces the chain back as the calls return.
 fn chain_between(start: Cells, goal: Cells, stones: Cells) -> List<Cell>? {
   proved require every cell: Cell {
     if start.has(cell) { stones.has(cell) }
   }
 
-  claim if result is some(path) {
-    is_chain(path, stones) and start.has(path[0]) and goal.has(path[path.size - 1])
-  }
-
-  claim if result is none {
-    every path: List<Cell> {
-      if is_chain(path, stones) and start.has(path[0]) { not goal.has(path[path.size - 1]) }
+  claim if result is some(path) { leads_between(path, start, goal, stones) }
+  claim every other: List<Cell> {
+    if leads_between(other, start, goal, stones) {
+      result is some(path) and path.size <= other.size
     }
   }
 
@@ -104,6 +111,10 @@ fn chain_between(start: Cells, goal: Cells, stones: Cells) -> List<Cell>? {
     }
 
     return none
+  }
+
+  prove every other: List<Cell> {
+    if leads_between(other, start, goal, stones) { leads_between(other[1..], grown, goal, stones) }
   }
 
   // The rest begins outside `start`, or a shorter chain would have reached the goal.

@@ -2,7 +2,7 @@
 pub module
 
 import ./bitboard { Cells, is_only, size_is_one }
-import ./chains { has_won, is_winning_chain, winning_chain }
+import ./chains { has_won, is_shortest_winning_chain, winning_chain }
 import ./grid { Cell, Player, cell_at, column_of, row_of }
 
 pub type Position { black: Cells, white: Cells, pub readonly to_move: Player }
@@ -90,7 +90,7 @@ pub fn Position.victory(self) -> Victory? {
   claim (result is not none)
     == (has_won(@stones(:black), :black) or has_won(@stones(:white), :white))
   claim if result is some(found) {
-    is_winning_chain(found.chain, @stones(found.winner), found.winner)
+    is_shortest_winning_chain(found.chain, @stones(found.winner), found.winner)
       and every cell in found.chain { not @stones(found.winner.opponent).has(cell) }
   }
 
