@@ -5,7 +5,7 @@ pub module
 
 import ./bitboard { Cells }
 import ./chains { flood }
-import ./grid { Cell, Direction, Edge, Player, next_to }
+import ./grid { Cell, Direction, Edge, Player, is_on_edge, next_to, touches }
 
 pub type FarEnd = stone(Cell) | edge(Edge)
 
@@ -13,6 +13,33 @@ pub data Bridge { stone: Cell, far_end: FarEnd, carriers: (Cell, Cell) }
 
 pub fn Bridge.is_safe(self, empty: Cells) -> Bool {
   @carriers.0 != @carriers.1 and empty.has(@carriers.0) and empty.has(@carriers.1)
+}
+
+// The bridge leads from one of the player's stones to another, or to one of their edges, and a
+// stone in either carrier would join the two.
+pub spec fn Bridge.joins_its_ends(self, stones: Cells, player: Player) -> Bool {
+  (first, second) = @carriers
+  stones.has(@stone) and touches(@stone, first) and touches(@stone, second) and match @far_end {
+    :stone(far) =>
+      far != @stone and stones.has(far) and touches(far, first) and touches(far, second)
+    :edge(edge) => (edge == player.first_edge or edge == player.last_edge)
+      and is_on_edge(first, edge)
+      and is_on_edge(second, edge)
+  }
+}
+
+pub fn Bridge.has_right_ends(self, stones: Cells, player: Player) -> Bool {
+  claim result == @joins_its_ends(stones, player)
+
+  if not stones.has(@stone) { return false }
+  beside_far_end = match @far_end {
+    :stone(far) if far != @stone and stones.has(far) => Cells.only(far).neighbors()
+    :edge(edge) if edge == player.first_edge or edge == player.last_edge => Cells.along(edge)
+    else => return false
+  }
+
+  between = Cells.only(@stone).neighbors().intersection(beside_far_end)
+  between.has(@carriers.0) and between.has(@carriers.1)
 }
 
 pub fn Bridge.carrier_cells(self) -> Cells { Cells.only(@carriers.0).plus(@carriers.1) }

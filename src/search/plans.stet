@@ -71,7 +71,9 @@ pub spec fn Game.sequel_wins(self, sequel: Sequel, moves: Int) -> Bool {
   decreases (max(moves, 0), 2)
 
   match sequel {
-    :fill(bridges) => bridges.size <= moves and @bridges_win(bridges)
+    :fill(bridges) => bridges.size <= moves
+      and (every bridge in bridges { bridge.joins_its_ends(@own, @attacker) })
+      and @bridges_win(bridges)
     :answer(replies, otherwise) => {
       @is_empty(otherwise.move) and every defence: Cell {
         if @is_empty(defence) { @is_answered(defence, replies, otherwise, moves) }
@@ -99,13 +101,14 @@ pub spec fn Game.is_answered(
   }
 }
 
-// The defender is to move. Every bridge is safe, and whichever way the attacker then follows the
-// rule for bridges, that's so again with one bridge fewer, until the game is won.
+// The defender is to move. Every bridge is safe, and no two share a carrier, so the rule for
+// bridges has a reply to each defence. Whichever way the attacker follows it, that's so again with
+// one bridge fewer, until the game is won.
 pub spec fn Game.bridges_win(self, bridges: [Bridge]) -> Bool {
   decreases bridges.size
 
   if bridges.size == 0 { return @is_won() }
-  (every bridge in bridges { @is_safe(bridge) }) and every defence: Cell {
+  are_apart(bridges) and (every bridge in bridges { @is_safe(bridge) }) and every defence: Cell {
     every at in 0..bridges.size {
       every reply: Cell {
         if @is_empty(defence) and is_bridge_reply(bridges, at, defence, reply) {
@@ -129,6 +132,17 @@ pub spec fn is_bridge_reply(bridges: [Bridge], at: Int, defence: Cell, reply: Ce
     and every other in 0..bridges.size {
       if carries(bridges[other], defence) { other == at }
     }
+}
+
+pub spec fn are_apart(bridges: [Bridge]) -> Bool {
+  every i in 0..bridges.size {
+    every j in 0..bridges.size {
+      if i != j {
+        not carries(bridges[i], bridges[j].carriers.0)
+          and not carries(bridges[i], bridges[j].carriers.1)
+      }
+    }
+  }
 }
 
 pub spec fn carries(bridge: Bridge, cell: Cell) -> Bool {
@@ -170,6 +184,7 @@ fn Sequel.is_sound(self, attacker: Player, own: Cells, empty: Cells, moves: Int)
   match self {
     :fill(bridges) => {
       if bridges.size > moves or not are_safe_together(bridges, empty) { return false }
+      if not bridges.all(bridge => bridge.has_right_ends(own, attacker)) { return false }
       if not all_fillings_win(bridges, attacker, own) { return false }
       prove every theirs: Cells {
         if could_be(theirs, own, empty) { Game { attacker, own, theirs }.bridges_win(bridges) }

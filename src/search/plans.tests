@@ -4,6 +4,7 @@ const a1: Cell = 0
 const b1: Cell = 1
 const e6: Cell = 59
 const f6: Cell = 60
+const f9: Cell = 93
 const f10: Cell = 104
 const e11: Cell = 114
 const f11: Cell = 115
@@ -58,4 +59,17 @@ test "a plan is refused if its bridges don't make a chain" {
   expect not is_accepted(by_bridge(each((e11, e11), (e11, a1), (e11, f6))), 2)
   twice: List<Bridge> = [bridge_by((e11, f11)), bridge_by((e11, f11))]
   expect not is_accepted(Plan { move: f10, then: :fill(twice) }, 3)
+}
+
+test "a plan is refused if it names the wrong ends for a bridge" {
+  right = bridge_by((e11, f11))
+  wrong = each(
+    Bridge { ..right, stone: f9 },
+    Bridge { ..right, stone: a1 },
+    Bridge { ..right, far_end: :edge(:top) },
+    Bridge { ..right, far_end: :edge(:right) },
+    Bridge { ..right, far_end: :stone(f9) },
+    Bridge { ..right, far_end: :stone(f10) },
+  )
+  expect not is_accepted(Plan { move: f10, then: :fill([wrong]) }, 2)
 }

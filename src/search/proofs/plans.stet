@@ -49,17 +49,6 @@ proof fn survives(game: Game, empty: Cells, needed: Cells, defence: Cell, plan: 
   prove could_be(game.theirs.plus(defence), game.own, needed)
 }
 
-spec fn are_apart(bridges: [Bridge]) -> Bool {
-  every i in 0..bridges.size {
-    every j in 0..bridges.size {
-      if i != j {
-        not carries(bridges[i], bridges[j].carriers.0)
-          and not carries(bridges[i], bridges[j].carriers.1)
-      }
-    }
-  }
-}
-
 spec fn fillings_win(bridges: [Bridge], attacker: Player, own: Cells) -> Bool {
   if bridges.size == 0 {
     return has_won(own, attacker) and not has_won(Cells.all().difference(own), attacker.opponent)
