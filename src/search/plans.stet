@@ -39,6 +39,55 @@ internal fn ForcedWin.checked(position: Position, take plan: Plan, moves: Int) -
   ForcedWin { position, plan, moves }
 }
 
+// Returns the plan's sequel with a reply to each defence, even if they all follow from the rule for
+// bridges.
+pub fn ForcedWin.first_replies(self) -> Sequel {
+  claim game_at(@position).after_move(@plan.move).sequel_wins(result, @moves - 1)
+
+  :fill(bridges) = @plan.then else return @plan.then
+  if bridges.is_empty() { return @plan.then }
+
+  spec game = game_at(@position).after_move(@plan.move)
+  var replies = List<Reply>()
+  for at, bridge in bridges {
+    invariant every reply in replies { game.reply_wins(reply, @moves - 1) }
+    invariant every i in 0..at {
+      every cell: Cell {
+        if carries(bridges[i], cell) {
+          any reply in replies { reply.defences.has(cell) }
+        }
+      }
+    }
+
+    (first, second) = bridge.carriers
+    proof filling_wins(game, bridges, at, first, second, @moves - 1)
+    proof filling_wins(game, bridges, at, second, first, @moves - 1)
+    replies.push(Reply { defences: Cells.only(first), plan: filling(bridges, at, second) })
+    replies.push(Reply { defences: Cells.only(second), plan: filling(bridges, at, first) })
+  }
+
+  otherwise = filling(bridges, 0, bridges[0].carriers.0)
+  prove every defence: Cell {
+    if game.is_empty(defence) { game.is_answered(defence, replies, otherwise, @moves - 1) }
+  } by {
+    if replies.all(reply => not reply.defences.has(defence)) {
+      filling_wins(game, bridges, 0, defence, bridges[0].carriers.0, @moves - 1)
+    }
+  }
+
+  :answer(replies, otherwise)
+}
+
+// Takes a carrier of the bridge at `at`, and then fills the others.
+fn filling(bridges: [Bridge], at: Size, carrier: Cell) -> Plan {
+  require at < bridges.size
+  claim is_filling(result, bridges, at, carrier)
+
+  var others = copy bridges
+  others.remove(at)
+  Plan { move: carrier, then: :fill(others) }
+}
+
 // The game as its rules give it, which is what the claims below are about.
 pub spec data Game { attacker: Player, own: Cells, theirs: Cells }
 

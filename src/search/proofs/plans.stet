@@ -133,3 +133,36 @@ proof fn more_stones_still_win(fewer: Cells, more: Cells, player: Player) {
     if is_winning_chain(path, fewer, player) { is_winning_chain(path, more, player) }
   }
 }
+
+spec fn Game.reply_wins(self, reply: Reply, moves: Int) -> Bool {
+  every defence: Cell {
+    if reply.defences.has(defence) { @after_defence(defence).plan_wins(reply.plan, moves) }
+  }
+}
+
+spec fn is_filling(plan: Plan, bridges: [Bridge], at: Int, carrier: Cell) -> Bool {
+  0 <= at < bridges.size
+    and plan.move == carrier
+    and plan.then is :fill(others)
+    and others == bridges.without(at)
+}
+
+// Each reply that the rule for bridges allows begins a plan that wins in time.
+proof fn filling_wins(
+  game: Game,
+  bridges: List<Bridge>,
+  at: Int,
+  defence: Cell,
+  reply: Cell,
+  moves: Int,
+) {
+  require game.sequel_wins(:fill(bridges), moves), game.is_empty(defence)
+  require is_bridge_reply(bridges, at, defence, reply)
+  claim every plan: Plan {
+    if is_filling(plan, bridges, at, reply) { game.after_defence(defence).plan_wins(plan, moves) }
+  }
+
+  next = game.after_defence(defence).after_move(reply)
+  prove next.bridges_win(bridges.without(at))
+  prove every bridge in bridges.without(at) { bridge.joins_its_ends(next.own, next.attacker) }
+}
