@@ -29,6 +29,7 @@ pub type ForcedWin {
   pub readonly moves: Int,
 }
   claim game_at(@position).plan_wins(@plan, @moves)
+  claim game_at(@position).wins_by(@plan.move, @moves)
 
 // Returns none if the plan doesn't pass the check.
 internal fn ForcedWin.checked(position: Position, take plan: Plan, moves: Int) -> ForcedWin? {
@@ -36,6 +37,7 @@ internal fn ForcedWin.checked(position: Position, take plan: Plan, moves: Int) -
   (own, empty) = (position.stones(attacker), position.empty_cells())
   if not plan.is_sound(attacker, own, empty, moves) { return none }
   prove could_be(position.stones(attacker.opponent), own, empty)
+  proof plan_is_a_win(game_at(position), plan, moves)
   ForcedWin { position, plan, moves }
 }
 
@@ -106,6 +108,29 @@ pub spec fn Game.after_defence(self, cell: Cell) -> Game {
 // Stones are never removed, so a defender who has no chain now didn't get there first.
 pub spec fn Game.is_won(self) -> Bool {
   has_won(@own, @attacker) and not has_won(@theirs, @attacker.opponent)
+}
+
+// The attacker is to move, and can force a win in at most `moves`. Either side may play anywhere.
+pub spec fn Game.can_win(self, moves: Int) -> Bool {
+  decreases (max(moves, 0), 1)
+
+  any move: Cell { @wins_by(move, moves) }
+}
+
+pub spec fn Game.wins_by(self, move: Cell, moves: Int) -> Bool {
+  decreases (max(moves, 0), 0)
+
+  moves > 0 and @is_empty(move) and @after_move(move).has_no_defence(moves - 1)
+}
+
+// The defender is to move, and has lost, or will within `moves` whatever they play.
+pub spec fn Game.has_no_defence(self, moves: Int) -> Bool {
+  decreases (max(moves, 0), 2)
+
+  if @is_won() { return true }
+  (any cell: Cell { @is_empty(cell) }) and every defence: Cell {
+    if @is_empty(defence) { @after_defence(defence).can_win(moves) }
+  }
 }
 
 // The attacker is to move, and wins in at most `moves` by following the plan.

@@ -166,3 +166,53 @@ proof fn filling_wins(
   prove next.bridges_win(bridges.without(at))
   prove every bridge in bridges.without(at) { bridge.joins_its_ends(next.own, next.attacker) }
 }
+
+// To have a plan that wins is one way to have a forced win.
+proof fn plan_is_a_win(game: Game, plan: Plan, moves: Int) {
+  require game.plan_wins(plan, moves)
+  claim game.wins_by(plan.move, moves) and game.can_win(moves)
+  decreases max(moves, 0)
+
+  next = game.after_move(plan.move)
+  prove next.sequel_wins(plan.then, moves - 1)
+  match plan.then {
+    :fill(bridges) => bridges_leave_no_defence(next, bridges, moves - 1)
+    :answer(replies, otherwise) => {
+      prove every defence: Cell {
+        if next.is_empty(defence) { next.after_defence(defence).can_win(moves - 1) }
+      } by {
+        prove next.is_answered(defence, replies, otherwise, moves - 1)
+        if replies.first_where(reply => reply.defences.has(defence)) is some(reply) {
+          plan_is_a_win(next.after_defence(defence), reply.plan, moves - 1)
+        } else {
+          plan_is_a_win(next.after_defence(defence), otherwise, moves - 1)
+        }
+      }
+    }
+  }
+
+  prove game.wins_by(plan.move, moves)
+}
+
+proof fn bridges_leave_no_defence(game: Game, bridges: [Bridge], moves: Int) {
+  require game.bridges_win(bridges), bridges.size <= moves
+  claim game.has_no_defence(moves)
+  decreases bridges.size
+
+  if bridges.size == 0 { return }
+  prove game.is_empty(bridges[0].carriers.0)
+  prove every defence: Cell {
+    if game.is_empty(defence) { game.after_defence(defence).can_win(moves) }
+  } by {
+    at = bridges.find_where(bridge => carries(bridge, defence)) else 0
+    (first, second) = bridges[at].carriers
+    reply = if defence == first { second } else { first }
+    prove is_bridge_reply(bridges, at, defence, reply)
+    bridges_leave_no_defence(
+      game.after_defence(defence).after_move(reply),
+      bridges.without(at),
+      moves - 1,
+    )
+    prove game.after_defence(defence).wins_by(reply, moves)
+  }
+}
