@@ -6,6 +6,7 @@ pub module
 
 import geometry/bitboard { Cells }
 import geometry/bridges { Bridge, bridges_across }
+import geometry/chains { has_won, is_winning_chain }
 import geometry/grid { Cell, Player }
 import geometry/positions { Position }
 
@@ -36,4 +37,24 @@ internal fn Attack.confined_to(self, cells: Cells) -> Attack {
 
 internal fn Attack.bridges(self, limit: Moves) -> List<Bridge>? {
   bridges_across(@stones, @empty, @player, limit)
+}
+
+internal spec fn Attack.has_connected(self) -> Bool { has_won(@stones, @player) }
+
+// The path would be a winning chain if the attacker filled its gaps, and `moves` are enough for
+// that.
+internal spec fn Attack.is_route(self, path: [Cell], moves: Int) -> Bool {
+  is_winning_chain(path, @stones.union(@empty), @player)
+    and has_no_repeats(path)
+    and @gap_count(path) <= moves
+}
+
+internal spec fn Attack.gap_count(self, path: [Cell]) -> Int {
+  path.count(cell => not @stones.has(cell))
+}
+
+internal spec fn has_no_repeats(path: [Cell]) -> Bool {
+  every later in 0..path.size {
+    every at in 0..later { path[at] != path[later] }
+  }
 }

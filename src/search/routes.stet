@@ -1,8 +1,10 @@
 // The ways that an attacker could cross the board in time if nobody defended.
 
+part proofs/routes
+
 import geometry/bitboard { Cells }
-import geometry/chains { flood }
-import geometry/grid { Edge }
+import geometry/chains { flood, is_chain, is_winning_chain }
+import geometry/grid { Cell, Edge, is_on_edge }
 import ./attacks { Attack, Moves, max_depth }
 
 internal data Routes {
@@ -14,19 +16,63 @@ internal data Routes {
   bottleneck: Cells,
 }
 
+// The route has no gap outside `cells`, and no fewer gaps than `shortest`.
+internal spec fn Routes.includes(self, path: [Cell], attack: Attack) -> Bool {
+  @shortest <= attack.gap_count(path)
+    and every cell in path { attack.stones.has(cell) or @cells.has(cell) }
+}
+
 // Item i has the empty cells where a stone would be joined to an edge, given i other new stones.
 type Frontiers = [Cells; max_depth]
 
 // Returns the routes that need at most `limit` stones, for an attacker who hasn't yet connected.
 internal fn routes_within(attack: Attack, limit: Moves) -> Routes? {
+  claim if result is some(routes) { 1 <= routes.shortest <= limit }
+  claim every path: List<Cell> {
+    if attack.is_route(path, limit) and not attack.has_connected() {
+      result is some(routes) and routes.includes(path, attack)
+    }
+  }
+
   from_first = frontiers(attack, attack.player.first_edge, limit)
   from_last = frontiers(attack, attack.player.last_edge, limit)
+  prove every path: List<Cell> {
+    if attack.is_route(path, limit) and not attack.has_connected() {
+      1 <= attack.gap_count(path) <= limit
+        and from_first[0].overlaps(from_last[attack.gap_count(path) - 1])
+    }
+  } by {
+    frontiers_meet_at_first_gap(attack, path, from_first, from_last, limit)
+  }
+
   for shortest in 1..=limit {
+    invariant every path: List<Cell> {
+      if attack.is_route(path, limit) and not attack.has_connected() {
+        shortest <= attack.gap_count(path)
+      }
+    }
+
     if not from_first[0].overlaps(from_last[shortest - 1]) { continue }
 
     var cells = Cells.empty()
     for i in 0..limit {
+      invariant every done in 0..i {
+        every cell: Cell {
+          if from_first[done].has(cell) and from_last[limit - 1 - done].has(cell) {
+            cells.has(cell)
+          }
+        }
+      }
+
       cells = cells.union(from_first[i].intersection(from_last[limit - 1 - i]))
+    }
+
+    prove every path: List<Cell> {
+      every at in 0..path.size {
+        if attack.is_route(path, limit) and not attack.stones.has(path[at]) { cells.has(path[at]) }
+      }
+    } by {
+      frontiers_meet(attack, path, at, from_first, from_last, limit, limit)
     }
 
     return Routes {
@@ -40,10 +86,20 @@ internal fn routes_within(attack: Attack, limit: Moves) -> Routes? {
 }
 
 fn frontiers(attack: Attack, edge: Edge, count: Moves) -> Frontiers {
+  claim are_frontiers(result, attack, edge, count)
+
   on_edge = Cells.along(edge)
   var found = [Cells.empty(); max_depth], joined = Cells.empty()
   var around = on_edge
+  spec var inner = Cells.empty()
   for i in 0..count {
+    invariant are_frontiers(found, attack, edge, i)
+    invariant has_all_within(inner, attack, edge, i - 1)
+    invariant is_a_step_beyond(around, inner, attack, edge)
+    invariant every cell: Cell {
+      if joined.neighbors().has(cell) { around.has(cell) }
+    }
+
     touched = around.intersection(attack.stones).difference(joined)
     if not touched.is_empty() {
       groups = flood(touched, attack.stones)
@@ -51,6 +107,12 @@ fn frontiers(attack: Attack, edge: Edge, count: Moves) -> Frontiers {
       around = around.union(groups.neighbors())
     }
 
+    prove every cell: Cell {
+      if around.has(cell) and attack.stones.has(cell) { joined.has(cell) }
+    }
+
+    proof one_gap_further(around, inner, attack, edge, i)
+    spec inner = around
     frontier = around.intersection(attack.empty)
     found[i] = frontier
     around = around.union(frontier.neighbors())
