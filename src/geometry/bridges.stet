@@ -4,7 +4,7 @@
 pub module
 
 import ./bitboard { Cells }
-import ./chains { flood }
+import ./chains { flood, flood_finds_a_win, has_won }
 import ./grid { Cell, Direction, Edge, Player, is_on_edge, next_to, touches }
 
 pub type FarEnd = stone(Cell) | edge(Edge)
@@ -47,8 +47,11 @@ pub fn Bridge.carrier_cells(self) -> Cells { Cells.only(@carriers.0).plus(@carri
 // Returns the fewest bridges that link the player's stones from one edge to the other, if `limit`
 // are enough. No two of them share a carrier, since one stone there would threaten both.
 pub fn bridges_across(stones: Cells, empty: Cells, player: Player, limit: Int) -> List<Bridge>? {
+  claim if limit >= 0 and has_won(stones, player) { result is not none }
+
   rooted = flood(Cells.along(player.first_edge), stones)
   to_first_edge = bridged_to_edge(stones, empty, player.first_edge)
+  proof flood_finds_a_win(rooted, stones, player)
 
   // Most positions are ruled out here, before any list is made.
   if not may_reach(
@@ -62,6 +65,8 @@ pub fn bridges_across(stones: Cells, empty: Cells, player: Player, limit: Int) -
   }
 
   for count in 0..=limit {
+    invariant count == 0 or not has_won(stones, player)
+
     if continue_from(rooted, stones, empty, player.last_edge, count) is some(found) { return found }
     if count == 0 { continue }
     for stone in to_first_edge.difference(rooted).list() {
@@ -82,6 +87,8 @@ fn continue_from(
   goal: Edge,
   limit: Int,
 ) -> List<Bridge>? {
+  claim if group.overlaps(Cells.along(goal)) { result is not none }
+
   if group.overlaps(Cells.along(goal)) { return [] }
   if not may_reach(goal, group, stones, empty, limit) { return none }
   if bridged_to_edge(group, empty, goal).first() is some(stone) {
@@ -116,9 +123,15 @@ fn cross(
 // Returns true if `limit` bridges would lead from a group to the goal, if they could share
 // carriers.
 fn may_reach(goal: Edge, group: Cells, stones: Cells, empty: Cells, limit: Int) -> Bool {
+  claim if group.intersection(stones).overlaps(Cells.along(goal)) { result }
+
   one_bridge_short = bridged_to_edge(stones, empty, goal)
   var reached = group
   for _ in 0..limit {
+    invariant every cell: Cell {
+      if group.has(cell) and stones.has(cell) { reached.has(cell) }
+    }
+
     if reached.overlaps(one_bridge_short) { return true }
     var seeds = reached
     for direction in Direction.all { seeds = seeds.union(landings(reached, empty, direction)) }

@@ -28,7 +28,7 @@ pub spec fn has_won(stones: Cells, player: Player) -> Bool {
 }
 
 // The flood has each stone among the seeds, and each stone that touches one that it has.
-spec fn is_full_flood(flooded: Cells, seeds: Cells, stones: Cells) -> Bool {
+pub spec fn is_full_flood(flooded: Cells, seeds: Cells, stones: Cells) -> Bool {
   every cell: Cell {
     if stones.has(cell) and (seeds.has(cell) or flooded.neighbors().has(cell)) { flooded.has(cell) }
   }
@@ -127,9 +127,21 @@ fn chain_between(start: Cells, goal: Cells, stones: Cells) -> List<Cell>? {
 
 // Once a flood has stopped growing, every chain that starts in it stays in it.
 proof fn no_chain_leaves(reached: Cells, stones: Cells, path: [Cell], at: Int) {
-  require grow(reached, stones) == reached
+  require is_full_flood(reached, Cells.empty(), stones)
   require is_chain(path, stones), reached.has(path[0]), 0 <= at < path.size
   claim reached.has(path[at])
 
   if at > 0 { no_chain_leaves(reached, stones, path, at - 1) }
+}
+
+// If the player has won, a flood from their first edge gets to their last.
+pub proof fn flood_finds_a_win(flooded: Cells, stones: Cells, player: Player) {
+  require is_full_flood(flooded, Cells.along(player.first_edge), stones)
+  claim if has_won(stones, player) { flooded.overlaps(Cells.along(player.last_edge)) }
+
+  prove every path: List<Cell> {
+    if is_winning_chain(path, stones, player) { flooded.has(path[path.size - 1]) }
+  } by {
+    no_chain_leaves(flooded, stones, path, path.size - 1)
+  }
 }

@@ -4,6 +4,8 @@
 // for the defender connecting first, because the attacker then never could.
 pub module
 
+part proofs/attacks
+
 import geometry/bitboard { Cells }
 import geometry/bridges { Bridge, bridges_across }
 import geometry/chains { has_won, is_winning_chain }
@@ -36,10 +38,33 @@ internal fn Attack.confined_to(self, cells: Cells) -> Attack {
 }
 
 internal fn Attack.bridges(self, limit: Moves) -> List<Bridge>? {
+  claim if result is none { not @has_connected() }
+
   bridges_across(@stones, @empty, @player, limit)
 }
 
 internal spec fn Attack.has_connected(self) -> Bool { has_won(@stones, @player) }
+
+// The attacker is to move, and connects within `moves` whatever the defender does. This is the
+// question that the search answers.
+internal spec fn Attack.can_connect(self, moves: Int) -> Bool {
+  decreases (max(moves, 0), 1)
+
+  @has_connected() or any move: Cell { @connects_by(move, moves) }
+}
+
+internal spec fn Attack.connects_by(self, move: Cell, moves: Int) -> Bool {
+  decreases (max(moves, 0), 0)
+
+  moves > 0 and @empty.has(move) and @after_move(move).is_unstoppable(moves - 1)
+}
+
+// The same, with the defender to move. A defence on a cell that isn't empty changes nothing.
+internal spec fn Attack.is_unstoppable(self, moves: Int) -> Bool {
+  decreases (max(moves, 0), 2)
+
+  every defence: Cell { @after_defence(defence).can_connect(moves) }
+}
 
 // The path would be a winning chain if the attacker filled its gaps, and `moves` are enough for
 // that.
