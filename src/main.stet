@@ -55,6 +55,8 @@ fn analyze(position: Position, options: Options) -> Answer {
 
 // If the side to move has a win, it's the opponent who defends, against each quickest first move.
 fn defence_sections(edit analyst: Analyst, position: Position, depth: Depth) -> List<Text> {
+  proved require not position.is_over()
+
   quickest = analyst.forced_win(position, depth)
     else return [report.defences(position, depth, analyst.longest_defences(position, depth))]
 

@@ -86,9 +86,12 @@ pub fn Position.after_swap(self) -> Position? {
   Position { black: Cells.empty(), white: Cells.only(mirrored), to_move: :black }
 }
 
+pub spec fn Position.is_over(self) -> Bool {
+  has_won(@stones(:black), :black) or has_won(@stones(:white), :white)
+}
+
 pub fn Position.victory(self) -> Victory? {
-  claim (result is not none)
-    == (has_won(@stones(:black), :black) or has_won(@stones(:white), :white))
+  claim (result is not none) == @is_over()
   claim if result is some(found) {
     is_shortest_winning_chain(found.chain, @stones(found.winner), found.winner)
       and every cell in found.chain { not @stones(found.winner.opponent).has(cell) }

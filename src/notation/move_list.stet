@@ -1,7 +1,6 @@
 // Move lists, such as "1. f6 2. swap 3. e7".
 
-import geometry/chains { has_won }
-import geometry/grid { Cell, Player }
+import geometry/grid { Cell }
 import geometry/positions { Position }
 import ./names { parse_cell }
 import ./problems { Problem }
@@ -39,7 +38,7 @@ internal fn Game.play_line(edit self, line: Str) {
 
 // Nothing may follow a resignation, and only a resignation may follow a win.
 spec fn Game.allows(self, move: Move) -> Bool {
-  is_open = Player.all.all(player => not has_won(@position.stones(player), player))
+  is_open = not @position.is_over()
   not @has_resigned and match move {
     :stone(cell) => is_open and @position.empty_cells().has(cell)
     :swap_pieces | :swap_sides => is_open and @position.is_second_move() and not @has_swapped

@@ -1,11 +1,15 @@
 // The questions that can be asked about a game that nobody has won yet.
 pub module
 
+part proofs/analysis
+
+import geometry/bitboard { Cells, is_in_reading_order }
+import geometry/chains { has_won }
 import geometry/grid { Cell }
 import geometry/positions { Position }
 import ./attacks { Attack, Moves, max_depth }
 import ./planner { write_plan }
-import ./plans { ForcedWin }
+import ./plans { ForcedWin, Game, game_at, more_moves_are_enough }
 import ./solver { Solver }
 
 // The most moves that the winner may take.
@@ -16,6 +20,56 @@ pub type Defences =
   // Every move loses, and these take the most moves to beat.
   | delay(cells: List<Cell>, moves: Int)
 
+// There's a win exactly when the rules allow one within the depth, and none is quicker.
+pub spec fn is_quickest_win(found: ForcedWin?, position: Position, depth: Int) -> Bool {
+  game = game_at(position)
+  win = found else return not game.can_win(depth)
+  win.position == position and win.moves <= depth and not game.can_win(win.moves - 1)
+}
+
+// Each first move that wins within the depth is listed once, with the fewest moves that it needs.
+// The quickest come first.
+pub spec fn are_winning_moves(wins: [ForcedWin], position: Position, depth: Int) -> Bool {
+  game = game_at(position)
+  (every move: Cell {
+    game.wins_by(move, depth) == any win in wins { win.plan.move == move }
+  })
+    and (every win in wins {
+      win.position == position
+        and win.moves <= depth
+        and not game.wins_by(win.plan.move, win.moves - 1)
+    })
+    and are_ranked(wins)
+}
+
+pub spec fn are_ranked(wins: [ForcedWin]) -> Bool {
+  every later in 0..wins.size {
+    every at in 0..later {
+      wins[at].moves <= wins[later].moves and wins[at].plan.move != wins[later].plan.move
+    }
+  }
+}
+
+// The side to move can play on the cell, and then the opponent has no win within `moves`.
+pub spec fn holds_out(position: Position, cell: Cell, moves: Int) -> Bool {
+  position.empty_cells().has(cell) and not game_at(position.after(cell)).can_win(moves)
+}
+
+pub spec fn are_all_that_hold_out(cells: [Cell], position: Position, moves: Int) -> Bool {
+  is_in_reading_order(cells)
+    and every cell: Cell { cells.has(cell) == holds_out(position, cell, moves) }
+}
+
+pub spec fn are_longest_defences(found: Defences, position: Position, depth: Int) -> Bool {
+  match found {
+    :escape(cells) => cells.size > 0 and are_all_that_hold_out(cells, position, depth)
+    :delay(cells, moves) => moves <= depth
+      and (every cell: Cell { not holds_out(position, cell, moves) })
+      and (cells.size > 0 or position.empty_cells().is_empty())
+      and are_all_that_hold_out(cells, position, moves - 1)
+  }
+}
+
 // Keeps what it learns from one question for the next.
 pub type Analyst { solver: Solver }
 
@@ -23,22 +77,47 @@ pub fn Analyst.new() -> Analyst { Analyst { solver: Solver() } }
 
 // Returns a quickest win for the side to move.
 pub fn Analyst.forced_win(edit self, position: Position, depth: Depth) -> ForcedWin? {
-  claim if result is some(win) { win.position == position }
+  proved require not has_won(position.stones(position.to_move), position.to_move)
+  claim is_quickest_win(result, position, depth)
+  claim (result is not none) == game_at(position).can_win(depth)
 
+  proof search_sees_every_win(position)
+  proof more_moves_are_enough(game_at(position), depth)
   win = try @solver.quickest_win(Attack(position, position.to_move), depth)
   @confirm(position, win.first_move, win.moves)
 }
 
-// Returns a win for each first move that has one, as quick as that move allows. The quickest come
-// first.
+// Returns a win for each first move that has one.
 pub fn Analyst.winning_moves(edit self, position: Position, depth: Depth) -> List<ForcedWin> {
-  claim every win in result { win.position == position and win.moves <= depth }
+  proved require not has_won(position.stones(position.to_move), position.to_move)
+  claim are_winning_moves(result, position, depth)
 
+  spec game = game_at(position)
+  proof search_sees_every_win(position)
+  proof more_moves_are_enough(game, depth)
   attack = Attack(position, position.to_move)
   quickest = @solver.quickest_win(attack, depth) else return []
   var wins = List<ForcedWin>(), undecided = position.empty_cells()
-  for moves in quickest.moves..=depth {
-    for move in undecided.list() {
+  for moves in quickest.moves..depth + 1 {
+    invariant are_ranked(wins) and are_decided(wins, undecided, position, moves - 1)
+    invariant every cell: Cell {
+      if undecided.has(cell) { not game.wins_by(cell, moves - 1) }
+    }
+
+    candidates = undecided.list()
+    for at, move in candidates {
+      invariant are_ranked(wins) and are_decided(wins, undecided, position, moves)
+      invariant every cell: Cell {
+        if undecided.has(cell) { not game.wins_by(cell, moves - 1) }
+      }
+
+      invariant every i in at..candidates.size { undecided.has(candidates[i]) }
+      invariant every cell: Cell {
+        if undecided.has(cell) and game.wins_by(cell, moves) {
+          any i in at..candidates.size { candidates[i] == cell }
+        }
+      }
+
       if @solver.defend(attack.after_move(move), moves - 1) is :forced(_) {
         wins.push(@confirm(position, move, moves))
         undecided = undecided.minus(move)
@@ -51,13 +130,36 @@ pub fn Analyst.winning_moves(edit self, position: Position, depth: Depth) -> Lis
 
 // Returns the moves for the side to move that put off the opponent's win the longest.
 pub fn Analyst.longest_defences(edit self, position: Position, depth: Depth) -> Defences {
+  proved require not has_won(position.stones(position.to_move.opponent), position.to_move.opponent)
+  claim are_longest_defences(result, position, depth)
+
   var escapes = List<Cell>(), longest = List<Cell>(), most_moves = 0
-  for cell in position.empty_cells().list() {
+  cells = position.empty_cells().list()
+  for at, cell in cells {
+    invariant 0 <= most_moves <= depth
+    invariant hold_out_among(escapes, cells[..at], position, depth)
+    invariant if escapes.is_empty() { hold_out_among([], cells[..at], position, most_moves) }
+    invariant hold_out_among(longest, cells[..at], position, most_moves - 1)
+      or not escapes.is_empty()
+    invariant at == 0 or longest.size > 0 or not escapes.is_empty()
+    invariant at == 0 or most_moves > 0 or not escapes.is_empty()
+
+    proof one_more_defence(escapes, cells, at, position, depth)
+    proof one_more_defence(longest, cells, at, position, most_moves - 1)
     win = @forced_win(position.after(cell), depth) else {
       escapes.push(cell)
       continue
     }
 
+    proof beaten_stays_beaten(position)
+    prove holds_out(position, cell, win.moves - 1) and not holds_out(position, cell, win.moves)
+    prove every moves in 0..=depth { holds_out(position, cell, moves) == (moves < win.moves) }
+    prove if escapes.is_empty() {
+      every moves in most_moves..=depth { hold_out_among([], cells[..at], position, moves) }
+    }
+
+    proof one_more_defence([], cells, at, position, max(most_moves, win.moves))
+    proof one_more_defence([], cells, at, position, win.moves - 1)
     if win.moves > most_moves { (longest, most_moves) = ([], win.moves) }
     if win.moves == most_moves { longest.push(cell) }
   }
@@ -67,6 +169,8 @@ pub fn Analyst.longest_defences(edit self, position: Position, depth: Depth) -> 
 
 // Every win that's reported goes through here.
 fn Analyst.confirm(edit self, position: Position, move: Cell, moves: Moves) -> ForcedWin {
+  claim result.position == position and result.plan.move == move and result.moves == moves
+
   plan = write_plan(edit @solver, Attack(position, position.to_move), move, moves)
   ForcedWin.checked(position, plan, moves) else panic("the search found a win that doesn't hold")
 }

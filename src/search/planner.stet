@@ -7,6 +7,8 @@ import ./solver { Solver }
 
 // `move` has to begin a win in `moves`.
 internal fn write_plan(edit solver: Solver, attack: Attack, move: Cell, moves: Moves) -> Plan {
+  claim result.move == move
+
   Plan { move, then: write_sequel(edit solver, attack.after_move(move), moves - 1) }
 }
 

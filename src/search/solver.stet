@@ -2,11 +2,19 @@
 //
 // Each win comes with its zone, which is the empty cells that it needs. It would work just the same
 // if the defender held every other cell, so only the defences inside a zone have to be tried.
+//
+// The claims here say that no win is missed. They assume nothing about zones, since skipping a
+// defence can only lead to a false win, which plans.stet would refuse.
+
+part proofs/solver
 
 import geometry/bitboard { Cells }
 import geometry/grid { Cell, cell_count }
-import ./attacks { Attack, Moves }
-import ./routes { routes_within }
+import ./attacks {
+  Attack, Moves, keeps_route, keeps_routes, more_moves_still_win, moving_first_still_wins,
+  was_a_route, win_carries_over, win_needs_a_route,
+}
+import ./routes { Routes, routes_within }
 
 internal data Win { first_move: Cell, moves: Moves, zone: Cells }
 
@@ -24,17 +32,32 @@ internal type Solver {
   // How much each cell has done for either side so far. The best are tried first.
   merit: [Int; cell_count] = [0; cell_count],
 }
+  claim every question, answer in @known { misses_nothing(answer, question.0, question.1) }
+
+// There's no quicker win than this one, or if it's none, no win within the limit.
+internal spec fn misses_nothing(answer: Win?, attack: Attack, limit: Int) -> Bool {
+  win = answer else return not attack.can_connect(limit)
+  1 <= win.moves <= limit and not attack.can_connect(win.moves - 1)
+}
 
 internal fn Solver.new() -> Solver { Solver {} }
 
 // Returns a quickest win for an attacker who is to move, and hasn't yet connected.
 internal fn Solver.quickest_win(edit self, attack: Attack, limit: Moves) -> Win? {
-  routes = try routes_within(attack, limit)
+  proved require not attack.has_connected()
+  claim misses_nothing(result, attack, limit)
+
+  routes = routes_within(attack, limit) else {
+    proof win_needs_a_route(attack, limit)
+    return none
+  }
+
   if routes.shortest == 1 and routes.bottleneck.first() is some(last_move) {
     return Win { first_move: last_move, moves: 1, zone: Cells.only(last_move) }
   }
 
   confined = attack.confined_to(routes.cells)
+  proof confining_loses_nothing(attack, routes, limit)
   if @known.get((confined, limit)) is some(answer) { return answer }
   quicker = if routes.shortest < limit { @quickest_win(confined, limit - 1) } else { none }
   answer = quicker else @win_in_exactly(confined, limit)
@@ -45,13 +68,20 @@ internal fn Solver.quickest_win(edit self, attack: Attack, limit: Moves) -> Win?
 
 // Says whether the attacker wins within `limit` moves when it's the defender's turn.
 internal fn Solver.defend(edit self, attack: Attack, limit: Moves) -> Outcome {
+  claim if attack.is_unstoppable(limit) { result is :forced(_) }
+
   var zone = Cells.empty()
   if attack.bridges(limit) is some(bridges) {
     for bridge in bridges { zone = zone.union(bridge.carrier_cells()) }
     return :forced(zone)
   }
 
-  routes = routes_within(attack, limit) else return :too_far
+  routes = routes_within(attack, limit) else {
+    proof win_needs_a_route(attack, limit)
+    proof moving_first_still_wins(attack, limit)
+    return :too_far
+  }
+
   var untried = routes.cells
   while (@best_of(untried.intersection(routes.bottleneck)) else @best_of(untried))
       is some(defence) {
@@ -67,10 +97,16 @@ internal fn Solver.defend(edit self, attack: Attack, limit: Moves) -> Outcome {
   :forced(zone)
 }
 
-// The caller has already ruled out any quicker win.
 fn Solver.win_in_exactly(edit self, attack: Attack, moves: Moves) -> Win? {
+  proved require moves > 0 and not attack.can_connect(moves - 1)
+  claim misses_nothing(result, attack, moves)
+
   var candidates = attack.empty
   while @best_of(candidates) is some(move) {
+    invariant every cell: Cell {
+      if attack.connects_by(cell, moves) { candidates.has(cell) }
+    }
+
     candidates = candidates.minus(move)
     match @defend(attack.after_move(move), moves - 1) {
       :forced(zone) => {
@@ -89,11 +125,20 @@ fn Solver.win_in_exactly(edit self, attack: Attack, moves: Moves) -> Win? {
 // A winning move has to take this defence's cell, or be on a route that avoids it. Any other would
 // be wasted after that defence, and what was left would be a quicker win.
 fn moves_despite(attack: Attack, defence: Cell, moves: Moves) -> Cells {
+  proved require moves > 0 and not attack.can_connect(moves - 1)
+  claim every move: Cell {
+    if attack.connects_by(move, moves) { result.has(move) }
+  } by {
+    is_on_a_route_despite(attack, move, defence, moves)
+  }
+
   routes = routes_within(attack.after_defence(defence), moves) else return Cells.only(defence)
   routes.cells.plus(defence)
 }
 
 fn Solver.best_of(self, cells: Cells) -> Cell? {
+  claim if result is none { cells.is_empty() }
+
   var best = try cells.first(), rest = cells
   while rest.first() is some(cell) {
     if @merit[cell] > @merit[best] { best = cell }

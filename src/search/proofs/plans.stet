@@ -216,3 +216,42 @@ proof fn bridges_leave_no_defence(game: Game, bridges: [Bridge], moves: Int) {
     prove game.after_defence(defence).wins_by(reply, moves)
   }
 }
+
+internal proof fn more_moves_are_enough(game: Game, limit: Int) {
+  claim every moves in 0..=limit {
+    every move: Cell {
+      if game.wins_by(move, moves) { game.wins_by(move, limit) }
+    }
+  } by {
+    wins_with_time_to_spare(game, move, moves, limit)
+  }
+
+  claim every moves in 0..=limit {
+    if game.can_win(moves) { game.can_win(limit) }
+  }
+}
+
+proof fn wins_with_time_to_spare(game: Game, move: Cell, moves: Int, limit: Int) {
+  require game.wins_by(move, moves), moves <= limit
+  claim game.wins_by(move, limit)
+  decreases moves
+
+  next = game.after_move(move)
+  prove every defence: Cell {
+    every reply: Cell {
+      if next.after_defence(defence).wins_by(reply, moves - 1) {
+        next.after_defence(defence).wins_by(reply, limit - 1)
+      }
+    }
+  } by {
+    wins_with_time_to_spare(next.after_defence(defence), reply, moves - 1, limit - 1)
+  }
+
+  prove every defence: Cell {
+    if next.after_defence(defence).can_win(moves - 1) {
+      next.after_defence(defence).can_win(limit - 1)
+    }
+  }
+
+  prove next.has_no_defence(moves - 1) and next.has_no_defence(limit - 1)
+}

@@ -1,0 +1,48 @@
+// Why the cells that the search leaves out can't begin a win.
+part of solver
+
+proof fn confining_loses_nothing(attack: Attack, routes: Routes, limit: Int) {
+  require every path: List<Cell> {
+    if attack.is_route(path, limit) { routes.includes(path, attack) }
+  }
+
+  require 1 <= routes.shortest <= limit
+
+  spec confined = attack.confined_to(routes.cells)
+  claim every moves in 0..=limit {
+    if attack.can_connect(moves) { confined.can_connect(moves) }
+  } by {
+    win_carries_over(attack, moves, confined, moves)
+  }
+
+  claim not confined.can_connect(routes.shortest - 1)
+
+  prove every path: List<Cell> {
+    if confined.is_route(path, routes.shortest - 1) {
+      attack.is_route(path, limit) and confined.gap_count(path) == attack.gap_count(path)
+    }
+  }
+
+  win_needs_a_route(confined, routes.shortest - 1)
+}
+
+proof fn is_on_a_route_despite(attack: Attack, move: Cell, defence: Cell, moves: Int) {
+  require attack.connects_by(move, moves), not attack.can_connect(moves - 1)
+
+  spec defended = attack.after_defence(defence)
+  claim move == defence or any path: List<Cell> {
+    defended.is_route(path, moves) and path.has(move) and not attack.stones.has(move)
+  }
+
+  if move == defence { return }
+  next = attack.after_move(move).after_defence(defence)
+  prove next.can_connect(moves - 1)
+  prove every path: List<Cell> {
+    if next.is_route(path, moves - 1) { defended.is_route(path, moves) }
+  } by {
+    was_a_route(defended, next, move, path, moves)
+  }
+
+  // Otherwise the attacker could do without the move, and would win sooner.
+  if keeps_routes(next, attack, moves - 1) { win_carries_over(next, moves - 1, attack, moves - 1) }
+}
