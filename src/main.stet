@@ -1,9 +1,11 @@
 import cli
 import io
 import system
+import geometry/grid { Cell }
 import geometry/positions { Position }
 import notation/reader { read_position }
 import search/analysis { Analyst, Depth }
+import search/plans { game_at }
 import ./report
 
 // Analyzes a position in 11 by 11 Hex.
@@ -28,7 +30,14 @@ fn read_input(file: cli.FileOrDash?) -> List<u8> {
   input.read_all()
 }
 
+// Nobody has won yet, and exactly one first move wins within the depth.
+spec fn is_sound_puzzle(position: Position, depth: Int) -> Bool {
+  not position.is_over() and any move: Cell { game_at(position).is_only_solution(move, depth) }
+}
+
 fn analyze(position: Position, options: Options) -> Answer {
+  claim result.is_bad_puzzle == (options.puzzle and not is_sound_puzzle(position, options.depth))
+
   if position.victory() is some(victory) {
     return Answer { text: report.victory(position, victory), is_bad_puzzle: options.puzzle }
   }
@@ -37,6 +46,13 @@ fn analyze(position: Position, options: Options) -> Answer {
   var analyst = Analyst(), sections = List<Text>(), is_bad_puzzle = false
   if options.puzzle or options.moves {
     wins = analyst.winning_moves(position, depth)
+    spec game = game_at(position)
+    prove if wins.size == 1 { game.is_only_solution(wins[0].plan.move, depth) }
+    prove if wins.size > 1 {
+      game.wins_by(wins[0].plan.move, depth) and game.wins_by(wins[1].plan.move, depth)
+    }
+
+    prove (wins.size == 1) == is_sound_puzzle(position, depth)
     is_bad_puzzle = options.puzzle and wins.size != 1
     if options.puzzle { sections.push(report.puzzle(position, depth, wins)) }
     if options.moves { sections.push(report.winning_moves(position, depth, wins)) }

@@ -1,24 +1,38 @@
-// Puts the answers into words.
+// Puts the answers into words. Callers have to prove that each answer is the right one for the
+// position and the depth that it's printed with.
+import geometry/chains { is_shortest_winning_chain }
 import geometry/positions { Position, Victory }
 import notation/diagram { draw, draw_board }
 import notation/names { cell_name, cell_names, player_name }
-import search/analysis { Defences, Depth }
-import search/plans { ForcedWin }
+import search/analysis {
+  Defences, Depth, are_longest_defences, are_ranked, are_winning_moves, is_quickest_win,
+}
+import search/plans { ForcedWin, game_at }
 import ./solution
 
-pub fn open_game(position: Position) -> Text { "{draw(position)}\nNobody has won yet.\n" }
+pub fn open_game(position: Position) -> Text {
+  proved require not position.is_over()
+
+  "{draw(position)}\nNobody has won yet.\n"
+}
 
 pub fn victory(position: Position, found: Victory) -> Text {
+  proved require is_shortest_winning_chain(found.chain, position.stones(found.winner), found.winner)
+
   board = draw_board(position, cell => found.chain.has(cell))
   "{board}\n{player_name(found.winner)} has won.\nChain: {cell_names(found.chain)}\n"
 }
 
 pub fn forced_win(position: Position, depth: Depth, found: ForcedWin?) -> Text {
+  proved require is_quickest_win(found, position, depth)
+
   win = found else return no_win(position, depth)
   "{headline(win)}\n{solution.describe(win)}"
 }
 
 pub fn winning_moves(position: Position, depth: Depth, wins: [ForcedWin]) -> Text {
+  proved require are_winning_moves(wins, position, depth)
+
   if wins.is_empty() { return no_win(position, depth) }
 
   count = wins.size.with_noun("winning move", "winning moves")
@@ -26,19 +40,27 @@ pub fn winning_moves(position: Position, depth: Depth, wins: [ForcedWin]) -> Tex
 }
 
 pub fn puzzle(position: Position, depth: Depth, wins: [ForcedWin]) -> Text {
+  proved require are_winning_moves(wins, position, depth)
+
   match wins {
     [] => "The puzzle has no solution. {no_win(position, depth)}"
-    [win] => {
-      verdict = "The puzzle is sound: {cell_name(win.plan.move)} is the only first move "
-        + "that wins within {move_count(depth)}.\n"
-      if win.moves < depth { "{verdict}It needs only {move_count(win.moves)}.\n" } else { verdict }
-    }
+    [win] => sound_puzzle(win, depth)
     else => "The puzzle has more than one solution. {winning_moves(position, depth, wins)}"
   }
 }
 
+fn sound_puzzle(win: ForcedWin, depth: Depth) -> Text {
+  proved require game_at(win.position).is_only_solution(win.plan.move, depth)
+
+  verdict = "The puzzle is sound: {cell_name(win.plan.move)} is the only first move "
+    + "that wins within {move_count(depth)}.\n"
+  if win.moves < depth { "{verdict}It needs only {move_count(win.moves)}.\n" } else { verdict }
+}
+
 // `position` has the defender to move.
 pub fn defences(position: Position, depth: Depth, found: Defences) -> Text {
+  proved require are_longest_defences(found, position, depth)
+
   defender = player_name(position.to_move)
   attacker = player_name(position.to_move.opponent)
   match found {
@@ -58,8 +80,9 @@ pub fn headline(win: ForcedWin) -> Text {
   "{winner} wins in {move_count(win.moves)}, starting with {cell_name(win.plan.move)}.\n"
 }
 
-// The wins have to be in order of length.
 fn by_length(wins: [ForcedWin]) -> Text {
+  proved require are_ranked(wins)
+
   var text = ""
   for group in wins.chunks_by(win => win.moves) {
     text.add("  in {move_count(group[0].moves)}: {cell_names(group.map(win => win.plan.move))}\n")
@@ -71,5 +94,7 @@ fn by_length(wins: [ForcedWin]) -> Text {
 fn move_count(moves: Int) -> Text { moves.with_noun("move", "moves") }
 
 fn no_win(position: Position, depth: Depth) -> Text {
+  proved require not game_at(position).can_win(depth)
+
   "{player_name(position.to_move)} has no forced win within {move_count(depth)}.\n"
 }

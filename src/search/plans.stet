@@ -123,6 +123,10 @@ pub spec fn Game.wins_by(self, move: Cell, moves: Int) -> Bool {
   moves > 0 and @is_empty(move) and @after_move(move).has_no_defence(moves - 1)
 }
 
+pub spec fn Game.is_only_solution(self, move: Cell, moves: Int) -> Bool {
+  every first: Cell { @wins_by(first, moves) == (first == move) }
+}
+
 // The defender is to move, and has lost, or will within `moves` whatever they play.
 pub spec fn Game.has_no_defence(self, moves: Int) -> Bool {
   decreases (max(moves, 0), 2)
