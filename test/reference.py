@@ -99,9 +99,10 @@ def play_out(node, player, own, theirs, moves):
         play_out(reply, player, own, theirs | {defence}, moves - 1)
 
 
-def run(game, depth, *options):
+def run(game, depth, *options, exit_code=0):
     command = [os.environ["PROGRAM"], "--depth", str(depth), *options]
-    result = subprocess.run(command, input=game, capture_output=True, text=True, check=True)
+    result = subprocess.run(command, input=game, capture_output=True, text=True)
+    assert result.returncode == exit_code, (game, result.returncode, result.stderr)
     return result.stdout.split("Nobody has won yet.\n")[1]
 
 
@@ -124,6 +125,11 @@ def check(game, depth):
                 break
     listed = re.findall(r"  in (\d) moves?: (.*)", run(game, depth, "--moves"))
     assert {int(moves): cells_in(cells) for moves, cells in listed} == expected, game
+
+    first_moves = set().union(*expected.values())
+    verdict = run(game, depth, "--puzzle", exit_code=int(len(first_moves) != 1))
+    opening = {0: "has no solution", 1: "is sound"}.get(len(first_moves), "has more than one")
+    assert verdict.startswith(f"The puzzle {opening}") and cells_in(verdict) == first_moves, game
 
     solution = run(game, depth)
     if expected:
