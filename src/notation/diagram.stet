@@ -42,7 +42,7 @@ internal fn Diagram.position(self) -> Position {
 
 fn Diagram.add_row(edit self, line: Str) {
   (marks, labels) = split_labels(line)
-  if marks.chars.first_where(mark => not "xbow.".contains("{mark.lower_ascii()}")) is some(mark) {
+  if marks.chars.first_where(mark => not is_mark(mark)) is some(mark) {
     fail Problem.unknown_mark(mark)
   }
 
@@ -60,6 +60,14 @@ fn Diagram.add_row(edit self, line: Str) {
 
   @row_count += 1
 }
+
+// Returns true if the line has a mark for each column, and nothing else but row numbers.
+internal fn is_whole_row(line: Str) -> Bool {
+  (marks, _) = split_labels(line)
+  marks.size == side and marks.chars.all(mark => is_mark(mark))
+}
+
+fn is_mark(mark: Char) -> Bool { "xbow.".contains("{mark.lower_ascii()}") }
 
 // Returns a row's marks with no space between them, and any row numbers at its two ends.
 fn split_labels(line: Str) -> (Text, List<Str>) {

@@ -2,7 +2,7 @@
 pub module
 
 import geometry/positions { Position }
-import ./diagram { Diagram }
+import ./diagram { Diagram, is_whole_row }
 import ./move_list { Game, looks_like_moves }
 import ./problems { Problem }
 
@@ -23,7 +23,10 @@ pub fn read_position(text: Str) -> Position fails Unreadable {
   lines = meaningful_lines(plain)
   if lines.is_empty() { fail Unreadable.no_position }
 
-  moves_start = lines.find_where(line => looks_like_moves(line.text)) else lines.size
+  // A row that ends in a stone and its number, as in "..B3", looks like a move too.
+  moves_start = lines.find_where(
+    line => looks_like_moves(line.text) and not is_whole_row(line.text)
+  ) else lines.size
   var game = Game(starting_position(lines[..moves_start]))
   for line in lines[moves_start..] {
     game.play_line(line.text) catch problem { fail Unreadable.at_line(line.number, problem) }

@@ -1,3 +1,4 @@
+import random
 import geometry/bitboard { Cells }
 import geometry/grid { Cell, Player }
 import ./diagram { draw }
@@ -18,6 +19,7 @@ test "a diagram may have either set of marks, with or without spaces and labels"
   rows = each(
     ["XO.........", "..........X"],
     ["X\u{a0}O.........", "\u{a0}..........X"],
+    ["1XO.........1", "2..........B2"],
     ["b w . . . . . . . . .", " . . . . . . . . . . B"],
     ["A B C D E F G H I J K\n1 x o . . . . . . . . . 1", "\t2 . . . . . . . . . . x 2"],
   )
@@ -71,3 +73,116 @@ test "damaged input is read or refused, without a panic" (at: u16, new_byte: u8?
 }
 
 expect read_position("12") fails :at_line(1, :wrong_row_length(0))
+
+// The tests below write positions with none of the program's own code, so a slip that's made in
+// both drawing and reading can't cancel out.
+type Marks = [Player?; 121]
+
+fn marks_of(position: Position) -> Marks {
+  var marks: Marks = [none; 121]
+  for player in Player.all {
+    for cell in position.stones(player).list() { marks[cell] = player }
+  }
+
+  marks
+}
+
+fn one_of(edit rng: random.Rng, choices: [Str]) -> Text { choices[rng.below(choices.size)] }
+
+fn random_marks(edit rng: random.Rng) -> Marks {
+  var marks: Marks = [none; 121]
+  for edit mark in marks { mark = Player.all.get(rng.below(3)) }
+  marks
+}
+
+// Each row has its own mix of the styles that README.md allows.
+fn write_rows(marks: Marks, edit rng: random.Rng) -> List<Text> {
+  var rows = List<Text>()
+  for row in 0..11 {
+    number = "{row + 1}"
+    var words: List<Text> = [one_of(edit rng, ["", number])]
+    for mark in marks[11 * row..11 * row + 11] {
+      words.push(match mark {
+        some(:black) => one_of(edit rng, ["X", "x", "B", "b"])
+        some(:white) => one_of(edit rng, ["O", "o", "W", "w"])
+        none => "."
+      })
+    }
+
+    words.push(one_of(edit rng, ["", number]))
+    rows.push(words.join(one_of(edit rng, ["", " ", "\t"])))
+  }
+
+  rows
+}
+
+test "a diagram in any style has each stone where it was drawn" (seed: u32, to_move: Player) {
+  var rng = random.new(seed)
+  marks = random_marks(edit rng)
+  position = read_position("{write_rows(marks, edit rng).join("\n")}\n{to_move.name} to move")
+  expect (marks_of(position), position.to_move) == (marks, to_move)
+}
+
+test "a diagram is refused if a row is lost, repeated or the wrong length" (seed: u32) {
+  var rng = random.new(seed)
+  var rows = write_rows(random_marks(edit rng), edit rng)
+  at = rng.below(11)
+  match each(0..4) {
+    0 => _ = rows.remove(at)
+    1 => rows.insert(at, rows[at])
+    2 => rows[at] = "x.o.x.o.x."
+    else => rows[at] = "x.o.x.o.x.o."
+  }
+
+  expect read_position(rows.join("\n")) fails :at_line(_, _)
+}
+
+// Nobody can win in the first 20 moves.
+fn random_moves(edit rng: random.Rng) -> List<Int> {
+  var cells = List.filled_by(121, cell => cell)
+  rng.shuffle(edit cells)
+  cells[..2 + rng.below(19)]
+}
+
+fn write_move(cell: Int, edit rng: random.Rng) -> Text {
+  letters = one_of(edit rng, ["abcdefghijk", "ABCDEFGHIJK"])
+  "{Char(letters[cell % 11])}{cell / 11 + 1}"
+}
+
+fn write_game(moves: [Text], edit rng: random.Rng) -> Text {
+  var text = ""
+  for at, move in moves {
+    text.add(one_of(edit rng, ["", "{at + 1}.", "{at + 1}. "]))
+    text.add(move)
+    text.add(one_of(edit rng, [" ", ",", ", ", "\n", "\r\n", " # k11\n"]))
+  }
+
+  text
+}
+
+test "a move list in any style has each stone where it was played" (seed: u32, has_swap: Bool) {
+  var rng = random.new(seed), moves = List<Text>(), marks: Marks = [none; 121]
+  cells = random_moves(edit rng)
+  for at, cell in cells {
+    if at == 1 and has_swap {
+      // The first stone is played on the mirrored cell, so that the swap moves it to this one.
+      moves = [write_move(cell % 11 * 11 + cell / 11, edit rng), "swap"]
+      marks[cells[0]] = none
+    } else {
+      moves.push(write_move(cell, edit rng))
+    }
+
+    marks[cell] = Player.all[at % 2]
+  }
+
+  position = read_position(write_game(moves, edit rng))
+  expect (marks_of(position), position.to_move) == (marks, Player.all[moves.size % 2])
+}
+
+test "a move list is refused if any word of it isn't a move" (seed: u32) {
+  var rng = random.new(seed), moves = List<Text>()
+  for cell in random_moves(edit rng) { moves.push(write_move(cell, edit rng)) }
+  at = rng.below(moves.size)
+  moves[at] = each("l1", "a12", "a0", "f", "6", "f6!", "f6e7", "f 6", "pass", "...")
+  expect read_position(write_game(moves, edit rng)) fails :at_line(_, _)
+}
