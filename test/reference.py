@@ -110,10 +110,13 @@ def cells_in(text):
     return set(re.findall(r"\b[a-k]\d+\b", text))
 
 
+def sides(played):
+    """Returns the player to move, their stones and their opponent's."""
+    return ["Black", "White"][len(played) % 2], frozenset(played[-2::-2]), frozenset(played[-1::-2])
+
+
 def check(game, depth):
-    played = game.split()
-    player = ["Black", "White"][len(played) % 2]
-    own, theirs = frozenset(played[-2::-2]), frozenset(played[-1::-2])
+    player, own, theirs = sides(game.split())
     lengths = range(1, depth + 1)
     empty = empty_cells(own, theirs)
 
@@ -131,22 +134,34 @@ def check(game, depth):
     opening = {0: "has no solution", 1: "is sound"}.get(len(first_moves), "has more than one")
     assert verdict.startswith(f"The puzzle {opening}") and cells_in(verdict) == first_moves, game
 
-    solution = run(game, depth)
-    if expected:
-        assert solution.startswith(f"{player} wins in {min(expected)} "), game
-        play_out(read_tree(solution), player, own, theirs, min(expected))
+    solution, defences = run(game, depth), run(game, depth, "--defences")
+    if not expected:
+        assert "no forced win" in solution, game
+        check_defences(defences, game, depth)
         return
-    assert "no forced win" in solution, game
+
+    quickest = min(expected)
+    assert solution.startswith(f"{player} wins in {quickest} "), game
+    play_out(read_tree(solution), player, own, theirs, quickest)
+    sections = re.findall(r"starting with (\w+)\.\n((?:.+\n)*)", defences)
+    assert sorted(move for move, _ in sections) == sorted(expected[quickest]), game
+    for move, section in sections:
+        if quickest > 1:
+            check_defences(section, f"{game} {move}", depth)
+
+
+def check_defences(text, game, depth):
+    player, own, theirs = sides(game.split())
+    empty = empty_cells(own, theirs)
 
     def length_after(cell):
-        beaten = (n for n in lengths if wins(OPPONENT[player], theirs, own | {cell}, n))
+        beaten = (n for n in range(1, depth + 1) if wins(OPPONENT[player], theirs, own | {cell}, n))
         return next(beaten, depth + 1)
 
     most = max(map(length_after, empty))
-    defences = run(game, depth, "--defences")
-    shown = set(empty) if defences.startswith("Whatever") else cells_in(defences)
+    shown = set(empty) if text.startswith("Whatever") else cells_in(text)
     assert shown == {cell for cell in empty if length_after(cell) == most}, game
-    assert (f"then needs {most} " in defences) == (most <= depth), game
+    assert (f"then needs {most} " in text) == (most <= depth), game
 
 
 GAMES = [

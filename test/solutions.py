@@ -10,7 +10,7 @@ import itertools
 import random
 import re
 
-from reference import AROUND, EDGES, NAMES, OPPONENT, empty_cells, route, run
+from reference import AROUND, EDGES, NAMES, OPPONENT, empty_cells, route, run, sides
 
 CELL = r"[a-k]\d+"
 EDGE_CELLS = {
@@ -86,11 +86,6 @@ def check_line(line, player, own, free, moves, ends):
             used |= check_line(reply, player, own, free.difference(reply.defences), moves - 1, ends)
         used |= check_line(otherwise, player, own, free.intersection(listed), moves - 1, ends)
     return used
-
-
-def sides(played):
-    """Returns the player to move, their stones and their opponent's."""
-    return ["Black", "White"][len(played) % 2], frozenset(played[-2::-2]), frozenset(played[-1::-2])
 
 
 def check(played, depth):
