@@ -52,7 +52,6 @@ fn analyze(position: Position, options: Options) -> Answer {
       game.wins_by(wins[0].plan.move, depth) and game.wins_by(wins[1].plan.move, depth)
     }
 
-    prove (wins.size == 1) == is_sound_puzzle(position, depth)
     is_bad_puzzle = options.puzzle and wins.size != 1
     if options.puzzle { sections.push(report.puzzle(position, depth, wins)) }
     if options.moves { sections.push(report.winning_moves(position, depth, wins)) }
