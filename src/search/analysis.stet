@@ -144,8 +144,6 @@ pub fn Analyst.longest_defences(edit self, position: Position, depth: Depth) -> 
     invariant at == 0 or longest.size > 0 or not escapes.is_empty()
     invariant at == 0 or most_moves > 0 or not escapes.is_empty()
 
-    proof one_more_defence(escapes, cells, at, position, depth)
-    proof one_more_defence(longest, cells, at, position, most_moves - 1)
     win = @forced_win(position.after(cell), depth) else {
       escapes.push(cell)
       continue
@@ -153,12 +151,6 @@ pub fn Analyst.longest_defences(edit self, position: Position, depth: Depth) -> 
 
     proof beaten_stays_beaten(position)
     prove holds_out(position, cell, win.moves - 1) and not holds_out(position, cell, win.moves)
-    prove every moves in 0..=depth { holds_out(position, cell, moves) == (moves < win.moves) }
-    prove if escapes.is_empty() {
-      every moves in most_moves..=depth { hold_out_among([], cells[..at], position, moves) }
-    }
-
-    proof one_more_defence([], cells, at, position, max(most_moves, win.moves))
     proof one_more_defence([], cells, at, position, win.moves - 1)
     if win.moves > most_moves { (longest, most_moves) = ([], win.moves) }
     if win.moves == most_moves { longest.push(cell) }

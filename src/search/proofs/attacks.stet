@@ -8,7 +8,7 @@ internal spec fn keeps_routes(attack: Attack, other: Attack, moves: Int) -> Bool
   }
 }
 
-internal spec fn keeps_route(attack: Attack, other: Attack, path: [Cell]) -> Bool {
+spec fn keeps_route(attack: Attack, other: Attack, path: [Cell]) -> Bool {
   every cell in path {
     other.stones.has(cell) or (other.empty.has(cell) and not attack.stones.has(cell))
   }
@@ -115,13 +115,6 @@ proof fn chain_carries_over(attack: Attack, moves: Int, other: Attack, path: Lis
       chain_carries_over(attack, moves, other, path[..at] + path[later..])
     }
   }
-}
-
-internal proof fn more_moves_still_win(attack: Attack, moves: Int, limit: Int) {
-  require 0 <= moves <= limit
-  claim if attack.can_connect(moves) { attack.can_connect(limit) }
-
-  win_carries_over(attack, moves, attack, limit)
 }
 
 // It never hurts to be the one to move.
