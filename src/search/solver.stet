@@ -11,7 +11,7 @@ part proofs/solver
 import geometry/bitboard { Cells }
 import geometry/grid { Cell, cell_count }
 import ./attacks {
-  Attack, Moves, keeps_routes, moving_first_still_wins, was_a_route, win_carries_over,
+  Attack, Moves, keeps_route, keeps_routes, moving_first_still_wins, was_a_route, win_carries_over,
   win_needs_a_route,
 }
 import ./routes { Routes, routes_within }

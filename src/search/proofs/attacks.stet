@@ -8,7 +8,7 @@ internal spec fn keeps_routes(attack: Attack, other: Attack, moves: Int) -> Bool
   }
 }
 
-spec fn keeps_route(attack: Attack, other: Attack, path: [Cell]) -> Bool {
+internal spec fn keeps_route(attack: Attack, other: Attack, path: [Cell]) -> Bool {
   every cell in path {
     other.stones.has(cell) or (other.empty.has(cell) and not attack.stones.has(cell))
   }
@@ -105,6 +105,8 @@ proof fn chain_carries_over(attack: Attack, moves: Int, other: Attack, path: Lis
   if has_no_repeats(path) {
     prove attack.gap_count(path) == 0
     prove attack.is_route(path, moves)
+    prove keeps_route(attack, other, path)
+    prove every at in 0..path.size { attack.stones.has(path[at]) and other.stones.has(path[at]) }
     prove is_winning_chain(path, other.stones, other.player)
   } else {
     prove every later in 0..path.size {
@@ -122,7 +124,14 @@ internal proof fn moving_first_still_wins(attack: Attack, moves: Int) {
   require moves >= 0
   claim if attack.is_unstoppable(moves) { attack.can_connect(moves) }
 
-  win_carries_over(attack.after_defence(0), moves, attack, moves)
+  defended = attack.after_defence(0)
+  prove every path: List<Cell> {
+    if defended.is_route(path, moves) { keeps_route(defended, attack, path) }
+  } by {
+    prove every cell in path { defended.stones.union(defended.empty).has(cell) }
+  }
+
+  win_carries_over(defended, moves, attack, moves)
 }
 
 internal proof fn win_needs_a_route(attack: Attack, moves: Int) {
@@ -130,6 +139,11 @@ internal proof fn win_needs_a_route(attack: Attack, moves: Int) {
   claim not attack.can_connect(moves)
 
   nothing = Attack { ..attack, stones: Cells.empty(), empty: Cells.empty() }
+  prove every path: List<Cell> { not is_winning_chain(path, nothing.stones, nothing.player) } by {
+    prove path.size == 0 or not nothing.stones.has(path[0])
+  }
+
+  prove every move: Cell { not nothing.connects_by(move, moves) }
+  prove not nothing.can_connect(moves)
   win_carries_over(attack, moves, nothing, moves)
-  prove not nothing.has_connected()
 }

@@ -12,6 +12,13 @@ proof fn confining_loses_nothing(attack: Attack, routes: Routes, limit: Int) {
   claim every moves in 0..=limit {
     if attack.can_connect(moves) { confined.can_connect(moves) }
   } by {
+    prove every path: List<Cell> {
+      if attack.is_route(path, moves) { keeps_route(attack, confined, path) }
+    } by {
+      prove routes.includes(path, attack)
+      prove every cell in path { attack.stones.union(attack.empty).has(cell) }
+    }
+
     win_carries_over(attack, moves, confined, moves)
   }
 
@@ -41,6 +48,14 @@ proof fn is_on_a_route_despite(attack: Attack, move: Cell, defence: Cell, moves:
     if next.is_route(path, moves - 1) { defended.is_route(path, moves) }
   } by {
     was_a_route(defended, next, move, path, moves)
+  }
+
+  prove every path: List<Cell> {
+    if next.is_route(path, moves - 1) and (not path.has(move) or attack.stones.has(move)) {
+      keeps_route(next, attack, path)
+    }
+  } by {
+    prove every cell in path { next.stones.union(next.empty).has(cell) }
   }
 
   // Otherwise the attacker could do without the move, and would win sooner.
