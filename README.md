@@ -44,7 +44,7 @@ A win in 3 means that the winner's third stone completes the chain, so filling a
 
 The exit code is 1 if `--puzzle` finds no solution or several, 2 for a bad position or option, 3 if the output couldn't be written, and otherwise 0.
 
-On 60 game-like positions, a search to depth 7 took at most 0.3 seconds, and to depth 9 at most 25. `--moves` and `--puzzle` have to settle every cell, and took up to 3 seconds at depth 7, a minute at depth 8 and longer at depth 9. The solution of a deep win can have thousands of lines.
+On 60 game-like positions, a search to depth 7 took at most 0.3 seconds, and to depth 9 at most 25, though others have taken over half a minute. `--moves` and `--puzzle` have to settle every cell, and took up to 3 seconds at depth 7, a minute at depth 8 and longer at depth 9. The solution of a deep win can have thousands of lines.
 
 ## Writing a position
 Black (X) joins the top and bottom, and moves first. White (O) joins the left and right. `#` starts a comment.
@@ -52,20 +52,30 @@ Black (X) joins the top and bottom, and moves first. White (O) joins the left an
 - **A diagram** has 11 rows of `.`, `X` or `B`, and `O` or `W`, in either case. Spaces, column letters and row numbers are optional. Add the line `Black to move` or `White to move`, or else the side with fewer stones moves, and Black if they're level. Moves may follow it.
 
 ## What's proved, and what isn't
-**Proved, for every position:**
-- A player is found to have won exactly when one chain of their stones touches both of their edges, and the chain that's returned is one.
-- Growing a chain reaches just the stones that are joined to it. It never steps off the board, wraps between rows or passes through an opponent's stone.
+The proofs begin once the text has been read as stones and moves, and end before the answer is put into words. They cover every run that gives an answer, and don't show that a run will.
 
-**Checked on every run, by a check that's proved right:** each forced win, including each one behind `--puzzle`, `--moves` and `--defences`. A win that passes answers every legal defence, connects before the opponent and within the moves that it states, and relies on a bridge only while both carriers are empty. If one ever failed, the program would stop rather than print it.
+**Proved, for every position and depth:**
+- A player is found to have won exactly when one chain of their stones touches both of their edges. The chain that's returned is one, and none is shorter.
+- Growing a chain reaches just the stones that are joined to it. It never steps off the board, wraps between rows or passes through an opponent's stone.
+- No forced win within the depth is missed, and none is quicker than the one that's found. That's judged by a game in which both sides may play on any empty cell, and covers all that the search skips or remembers.
+- No winning first move is left off the list, or given more moves than it needs. So a puzzle that's called sound has no second solution within the depth.
+- A move adds one stone for the side to move and passes the turn, and a swap mirrors the only stone and makes it White's. Each is accepted exactly when it's legal.
+
+**Checked on every run, by a check that's proved right:** each forced win, including each one behind `--puzzle`, `--moves` and `--defences`. A win that passes answers every legal defence, and connects before the opponent and within the moves that it states. It relies on a bridge only while both carriers are empty, and only if they join the two ends that it names. The replies that spell out a first move's bridges are proved to win as well. If a win ever failed the check, the program would stop rather than print it.
+
+From those two, it's proved that a puzzle passes exactly when nobody has won and one first move wins, and that a list of defences has just those that hold out longest.
 
 **Only tested:**
-- That no win is missed and none is quicker. "No forced win", "the only first move" and the lists of moves and defences depend on that. They're compared with a player that tries every move on nearly full boards, and with a second one on open boards up to depth 4.
-- Reading positions, putting the answers into words, and naming the two ends of a bridge. Several printed solutions are played out against every defence.
+- That the search never offers a false win, which would stop the program. Its zones and its way of finding bridges could be wrong in that way, but couldn't hide a win.
+- That the swap is never a defence, which the proofs' game leaves out. From each of the 121 openings, no chain can be finished within 9 moves.
+- Reading the text. Generated diagrams and move lists, in a mix of the styles above, are compared with the stones that they were written from, and damaged ones have to be refused.
+- Putting the answers into words, and the exit codes. Printed solutions of every length from 1 to 9 are read back and checked against every defence, along with their lists of bridges. The printed lists and verdicts are compared with an independent player's, up to depth 4. That includes which first moves `--defences` gives the answers to.
 
 ## The code
 | Where | What it has |
 |-|-|
 | src/geometry | Cells, 121-bit bitboards, flood fill and bridges |
 | src/notation | Move lists and diagrams |
-| src/search | The search, and the check of its plans |
+| src/search | The search, and the check of its plans. The rules of the game that the proofs go by are in plans.stet |
+| src/search/proofs | The lemmas behind the search's claims |
 | src | The command and its wording |
