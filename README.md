@@ -68,7 +68,7 @@ From those two, it's proved that a puzzle passes exactly when nobody has won and
 **Only tested:**
 - That the search never offers a false win, which would stop the program. Its zones and its way of finding bridges could be wrong in that way, but couldn't hide a win.
 - That the swap is never a defence, which the proofs' game leaves out. From each of the 121 openings, no chain can be finished within 9 moves.
-- Reading the text. Generated diagrams and move lists, in a mix of the styles above, are compared with the stones that they were written from, and damaged ones have to be refused.
+- Reading the text. Generated diagrams and move lists, in a mix of the styles above, are compared with the stones that they were written from, and ones with a bad row or word have to be refused.
 - Putting the answers into words, and the exit codes. Printed solutions of every length from 1 to 9 are read back and checked against every defence, along with their lists of bridges. The printed lists and verdicts are compared with an independent player's, up to depth 4. That includes which first moves `--defences` gives the answers to.
 
 ## The code
