@@ -186,3 +186,13 @@ test "a move list is refused if any word of it isn't a move" (seed: u32) {
   moves[at] = each("l1", "a12", "a0", "f", "6", "f6!", "f6e7", "f 6", "pass", "...")
   expect read_position(write_game(moves, edit rng)) fails :at_line(_, _)
 }
+
+test "a move list is refused if its numbers show that moves are missing or out of order" {
+  record = each(
+    "1. f6 2. e7 4. g5 5. h4",
+    "1. f6  4. g5\n2. e7  5. h4\n3. c3  6. d4",
+    "1. f6 2. e7 3. a1\n\n1. c3 2. d4",
+    "24. f6 25. e7",
+  )
+  expect read_position(record) fails :at_line(_, _)
+}
