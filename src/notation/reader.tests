@@ -196,3 +196,47 @@ test "a move list is refused if its numbers show that moves are missing or out o
   )
   expect read_position(record) fails :at_line(_, _)
 }
+
+// Returns a game's entries, such as "2. g5 h4", each with a number and that many of the moves.
+fn numbered_entries(moves: [Text], moves_each: Int, first_number: Int) -> List<Text> {
+  var entries = List<Text>()
+  for group in moves.chunks(moves_each) {
+    entries.push("{first_number + entries.size}. {group.join(" ")}")
+  }
+
+  entries
+}
+
+test "numbers may count moves or pairs, and start anywhere after a diagram" (seed: u32, first: u8) {
+  var rng = random.new(seed), moves = List<Text>()
+  for cell in random_moves(edit rng) { moves.push(write_move(cell, edit rng)) }
+  (diagram, first_number) = if each(false, true) {
+    (draw(Position.opening()), Int(first))
+  } else {
+    ("", 1)
+  }
+
+  entries = numbered_entries(moves, each(1, 2), first_number)
+  expect read_position(diagram + entries.join("\n")) == read_position(moves.join(" "))
+}
+
+test "a numbered game is refused if any of its entries are lost or moved" (seed: u32) {
+  var rng = random.new(seed), moves = List<Text>()
+  for cell in random_moves(edit rng) { moves.push(write_move(cell, edit rng)) }
+  moves_each = each(1, 2)
+  entries = numbered_entries(moves, moves_each, 1)
+  var pasted = copy entries
+  (a, b) = (rng.below(entries.size), rng.below(entries.size))
+  match each(0..4) {
+    0 => pasted.remove_range(min(a, b), max(a, b))
+    1 => pasted.swap(a, b)
+    2 => rng.shuffle(edit pasted)
+    else => pasted = pasted[a..] + pasted[..a]
+  }
+
+  // "1. f6 e7 3. g5" may have lost its second pair, but it's also a whole game, numbered by moves.
+  is_another_whole_game =
+    moves_each == 2 and entries.size == 3 and pasted == [entries[0], entries[2]]
+  if pasted == entries or is_another_whole_game { return }
+  expect read_position(pasted.join("\n")) fails :at_line(_, _)
+}
