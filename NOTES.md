@@ -34,4 +34,6 @@
 - `--puzzle`, `--moves` and `--defences` may be combined, and are printed in place of the solution.
 - Empty input is refused, and so is a move after a win or a resignation. A resignation doesn't count
   as a win.
+- Move numbers start at 1, or anywhere after a diagram, and any of them may be left out. They count
+  either moves or pairs all the way through, and the swap counts as a move.
 - A diagram may have any number of stones of each color, but a row number has to be the right one.

@@ -48,7 +48,7 @@ On 60 game-like positions, a search to depth 7 took at most 0.3 seconds, and to 
 
 ## Writing a position
 Black (X) joins the top and bottom, and moves first. White (O) joins the left and right. `#` starts a comment.
-- **A move list** has cells from a1 to k11, between spaces, commas or line breaks, with or without numbers such as `1.`. The second move may be `swap` (or `swap-pieces`), or `swap-sides`. The last may be `resign`.
+- **A move list** has cells from a1 to k11, between spaces, commas or line breaks, with or without numbers such as `1.`. Numbers may count moves or pairs of moves, and a list that doesn't fit them is refused. The second move may be `swap` (or `swap-pieces`), or `swap-sides`. The last may be `resign`.
 - **A diagram** has 11 rows of `.`, `X` or `B`, and `O` or `W`, in either case. Spaces, column letters and row numbers are optional. Add the line `Black to move` or `White to move`, or else the side with fewer stones moves, and Black if they're level. Moves may follow it.
 
 ## What's proved, and what isn't

@@ -3,6 +3,7 @@
 import geometry/grid { Cell }
 import geometry/positions { Position }
 import ./names { parse_cell }
+import ./numbering { Numbering }
 import ./problems { Problem }
 
 type Move = stone(Cell) | swap_pieces | swap_sides | resign
@@ -10,6 +11,7 @@ type Move = stone(Cell) | swap_pieces | swap_sides | resign
 // A game that's being replayed from its record.
 internal type Game {
   pub readonly position: Position,
+  numbering: Numbering,
   has_swapped: Bool = false,
   has_resigned: Bool = false,
 }
@@ -22,17 +24,26 @@ internal fn looks_like_moves(line: Str) -> Bool {
     if line[at - 1].is_letter() and line[at].is_digit() { return true }
   }
 
-  line.split_in(separators).any(word => parse_move(without_move_number(word)) is not none)
+  line.split_in(separators).any(word => parse_move(split_move_number(word).1) is not none)
 }
 
-internal fn Game.new(position: Position) -> Game { Game { position } }
+internal fn Game.from_opening() -> Game {
+  Game { position: Position.opening(), numbering: Numbering(1) }
+}
+
+// A diagram may be from any point in a game, so the numbers after it may start anywhere.
+internal fn Game.from_diagram(position: Position) -> Game {
+  Game { position, numbering: Numbering(none) }
+}
 
 // Plays each move on a line of a move list.
 internal fn Game.play_line(edit self, line: Str) {
   for word in line.split_in(separators) {
-    name = without_move_number(word)
+    (number, name) = split_move_number(word)
+    if number is some(stated) { @numbering.add_number(stated) }
     if name.is_empty() { continue }
     @play(parse_move(name) else fail Problem.not_a_move(word))
+    @numbering.add_move()
   }
 }
 
@@ -80,10 +91,11 @@ fn Game.play(edit self, move: Move) {
   }
 }
 
-// Drops the "12." from "12.f6", or from "12." alone.
-fn without_move_number(word: Str) -> Str {
-  (number, some(rest)) = word.cut('.') else return word
-  if number.parse_digits(10) is none { word } else { rest }
+// Splits the 12 from "12.f6", or from "12." alone.
+fn split_move_number(word: Str) -> (Int?, Str) {
+  (digits, some(rest)) = word.cut('.') else return (none, word)
+  number = digits.parse_digits(10) else return (none, word)
+  (number, rest)
 }
 
 fn parse_move(word: Str) -> Move? {

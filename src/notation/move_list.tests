@@ -2,7 +2,7 @@ import ./names { cell_names }
 
 // Returns Black's stones, White's stones and the side to move.
 fn replay(line: Str) -> Text {
-  var game = Game(Position.opening())
+  var game = Game.from_opening()
   game.play_line(line)
   black = cell_names(game.position.stones(:black).list())
   white = cell_names(game.position.stones(:white).list())
@@ -29,6 +29,13 @@ test "swapping sides leaves the board alone" {
 test "a swap is only allowed as the second move" {
   line = each("swap", "a1 b1 swap", "a1 b1 c1 swap", "a1 swap swap", "a1 swap-sides swap")
   expect replay(line) fails :misplaced_swap
+}
+
+test "the numbers have to keep to one way of counting, in which the swap is a move" {
+  expect replay("1. c2 swap 2. f6 e7 3.") == replay("1. c2 2. swap f6 4. e7")
+  expect replay("1. f6 e7 2. g5 3. h4") fails :wrong_move_number(3)
+  expect replay("1. f6 2. 3. e7") fails :wrong_move_number(3)
+  expect replay("f6 {Int.max_value()}. e7") fails :wrong_move_number(_)
 }
 
 test "a move that can't be played is refused" {

@@ -7,6 +7,7 @@ import ./names { cell_name, player_name }
 pub type Problem =
   | not_a_move(Text)
   | occupied(Cell)
+  | wrong_move_number(Int)
   | misplaced_swap
   | already_won(Player)
   | already_resigned
@@ -21,6 +22,8 @@ pub fn Problem.message(self) -> Text {
   match self {
     :not_a_move(word) => "\"{word}\" isn't a move: expected a cell from a1 to k11, or swap"
     :occupied(cell) => "{cell_name(cell)} already has a stone"
+    :wrong_move_number(number) =>
+      "move number {number} is out of step, so moves are missing or in the wrong order"
     :misplaced_swap => "a swap can only be the second move of a game"
     :already_won(winner) => "there's a move after {player_name(winner)} has won"
     :already_resigned => "there's a move after a resignation"

@@ -27,7 +27,7 @@ pub fn read_position(text: Str) -> Position fails Unreadable {
   moves_start = lines.find_where(
     line => looks_like_moves(line.text) and not is_whole_row(line.text)
   ) else lines.size
-  var game = Game(starting_position(lines[..moves_start]))
+  var game = starting_game(lines[..moves_start])
   for line in lines[moves_start..] {
     game.play_line(line.text) catch problem { fail Unreadable.at_line(line.number, problem) }
   }
@@ -35,14 +35,15 @@ pub fn read_position(text: Str) -> Position fails Unreadable {
   game.position
 }
 
-fn starting_position(diagram_lines: [Line]) -> Position {
-  last = diagram_lines.last() else return Position.opening()
+fn starting_game(diagram_lines: [Line]) -> Game {
+  last = diagram_lines.last() else return Game.from_opening()
   var diagram = Diagram()
   for line in diagram_lines {
     diagram.add_line(line.text) catch problem { fail Unreadable.at_line(line.number, problem) }
   }
 
-  diagram.position() catch problem { fail Unreadable.at_line(last.number, problem) }
+  position = diagram.position() catch problem { fail Unreadable.at_line(last.number, problem) }
+  Game.from_diagram(position)
 }
 
 // Leaves out comments, blank lines and a byte-order mark.
