@@ -240,3 +240,7 @@ test "a numbered game is refused if any of its entries are lost or moved" (seed:
   if pasted == entries or is_another_whole_game { return }
   expect read_position(pasted.join("\n")) fails :at_line(_, _)
 }
+
+test "a comment ends at a carriage return" {
+  expect read_position("f6 # the center\re7\rg5\r") == read_position("f6 e7 g5")
+}
