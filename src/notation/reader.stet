@@ -18,8 +18,7 @@ pub fn Unreadable.message(self) -> Text {
 data Line { number: Int, text: Str }
 
 pub fn read_position(text: Str) -> Position fails Unreadable {
-  // Text that's copied from a web page often has no-break spaces.
-  plain = text.replace("\u{a0}", " ")
+  plain = with_plain_spacing(text)
   lines = meaningful_lines(plain)
   if lines.is_empty() { fail Unreadable.no_position }
 
@@ -44,6 +43,17 @@ fn starting_game(diagram_lines: [Line]) -> Game {
 
   position = diagram.position() catch problem { fail Unreadable.at_line(last.number, problem) }
   Game.from_diagram(position)
+}
+
+// CR LF comes first, so that it stays one break.
+const line_breaks: List<Text> = ["\r\n", "\r", "\u{b}", "\u{c}", "\u{85}", "\u{2028}", "\u{2029}"]
+
+// Text that's copied from a web page or a document often has no-break spaces, and line breaks other
+// than LF. A comment that ran past one of those would swallow moves.
+fn with_plain_spacing(text: Str) -> Text {
+  var plain = text.replace("\u{a0}", " ")
+  for line_break in line_breaks { plain = plain.replace(line_break, "\n") }
+  plain
 }
 
 // Leaves out comments, blank lines and a byte-order mark.
