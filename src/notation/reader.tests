@@ -264,3 +264,7 @@ test "every kind of line break reads the same, and counts as one line" (seed: u3
     :not_a_move("l1"),
   )
 }
+
+test "the first move's number may be on a line of its own" {
+  expect read_position("1.\nf6\n2.\ne7") == read_position("f6 e7")
+}
