@@ -72,6 +72,10 @@ test "damaged input is read or refused, without a panic" (at: u16, new_byte: u8?
   }
 }
 
+test "numbers and commas alone aren't a position" {
+  expect read_position(each("1.", ",", "1.\n,")) fails :at_line(1, _)
+}
+
 expect read_position("12") fails :at_line(1, :wrong_row_length(0))
 
 // The tests below write positions with none of the program's own code, so a slip that's made in
@@ -149,12 +153,18 @@ fn write_move(cell: Int, edit rng: random.Rng) -> Text {
   "{Char(letters[cell % 11])}{cell / 11 + 1}"
 }
 
+fn gap(edit rng: random.Rng) -> Text {
+  one_of(edit rng, [" ", ",", ", ", "\n", "\r\n", " # k11\n", ",\n"])
+}
+
+// Any gap may come before the first word, and between a number and its move.
 fn write_game(moves: [Text], edit rng: random.Rng) -> Text {
-  var text = ""
+  var text = if rng.below(2) == 0 { "" } else { gap(edit rng) }
   for at, move in moves {
-    text.add(one_of(edit rng, ["", "{at + 1}.", "{at + 1}. "]))
+    before_move = gap(edit rng)
+    text.add(one_of(edit rng, ["", "{at + 1}.", "{at + 1}.{before_move}"]))
     text.add(move)
-    text.add(one_of(edit rng, [" ", ",", ", ", "\n", "\r\n", " # k11\n"]))
+    text.add(gap(edit rng))
   }
 
   text
@@ -175,7 +185,8 @@ test "a move list in any style has each stone where it was played" (seed: u32, h
     marks[cell] = Player.all[at % 2]
   }
 
-  position = read_position(write_game(moves, edit rng))
+  diagram = each("", diagram_with(["..........."]))
+  position = read_position(diagram + write_game(moves, edit rng))
   expect (marks_of(position), position.to_move) == (marks, Player.all[moves.size % 2])
 }
 
