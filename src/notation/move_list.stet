@@ -27,6 +27,11 @@ internal fn looks_like_moves(line: Str) -> Bool {
   line.split_in(separators).any(word => parse_move(split_move_number(word).1) is not none)
 }
 
+// Returns true if the line has nothing but move numbers and separators.
+internal fn is_only_numbering(line: Str) -> Bool {
+  line.split_in(separators).all(word => split_move_number(word).1.is_empty())
+}
+
 internal fn Game.from_opening() -> Game {
   Game { position: Position.opening(), numbering: Numbering(1) }
 }

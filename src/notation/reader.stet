@@ -3,7 +3,7 @@ pub module
 
 import geometry/positions { Position }
 import ./diagram { Diagram, is_whole_row }
-import ./move_list { Game, looks_like_moves }
+import ./move_list { Game, is_only_numbering, looks_like_moves }
 import ./problems { Problem }
 
 pub type Unreadable = no_position | at_line(Int, Problem)
@@ -22,16 +22,24 @@ pub fn read_position(text: Str) -> Position fails Unreadable {
   lines = meaningful_lines(plain)
   if lines.is_empty() { fail Unreadable.no_position }
 
-  // A row that ends in a stone and its number, as in "..B3", looks like a move too.
-  moves_start = lines.find_where(
-    line => looks_like_moves(line.text) and not is_whole_row(line.text)
-  ) else lines.size
+  moves_start = diagram_size(lines)
   var game = starting_game(lines[..moves_start])
   for line in lines[moves_start..] {
     game.play_line(line.text) catch problem { fail Unreadable.at_line(line.number, problem) }
   }
 
   game.position
+}
+
+// Returns how many lines come before the move list.
+fn diagram_size(lines: [Line]) -> Int {
+  // A row that ends in a stone and its number, as in "..B3", looks like a move too.
+  var size = lines.find_where(line => looks_like_moves(line.text) and not is_whole_row(line.text))
+    else return lines.size
+
+  // The first move's number may be on a line above it.
+  while size > 0 and is_only_numbering(lines[size - 1].text) { size -= 1 }
+  size
 }
 
 fn starting_game(diagram_lines: [Line]) -> Game {
