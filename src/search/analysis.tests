@@ -1,3 +1,5 @@
+import geometry/grid { Player }
+import notation/names { parse_cell }
 import ./model { Model, no_win, small_position }
 
 test "a win is reported exactly when the model has one, and is as quick" (seed: u32, depth: Depth) {
@@ -33,4 +35,30 @@ test "the longest defences are the model's" (seed: u32, depth: Depth) {
   longest = cells.filter(cell => lengths.get(cell) == most)
   expected: Defences = if most == no_win { :escape(longest) } else { :delay(longest, most) }
   expect analyst.longest_defences(position, depth) == expected
+}
+
+// Checks that the defences take no more searching than it takes to see that nothing is threatened.
+// Each position that's searched is remembered, so that's the measure of the work.
+fn expect_no_search_without_a_threat(black: Cells, white: Cells, defender: Player, depth: Depth) {
+  var plain = Analyst(), defending = Analyst()
+  expect plain.forced_win(Position(black, white, defender.opponent), depth) is none
+
+  position = Position(black, white, defender)
+  expect defending.longest_defences(position, depth) == :escape(position.empty_cells().list())
+  expect defending.solver.known.size <= plain.solver.known.size
+}
+
+fn cells_named(names: Str) -> Cells {
+  var cells = Cells.empty()
+  for name in names.words() {
+    cells = cells.plus(parse_cell(name) else panic("not a cell"))
+  }
+
+  cells
+}
+
+test "a quiet position isn't searched again for each defence" {
+  black = cells_named("i11 e4 h10 j9 c8 c6 a11 e2 c10 h8 i6 h7")
+  white = cells_named("a10 e11 k1 k7 e10 f1 j6 b9 d9 f3 k4 c9")
+  expect_no_search_without_a_threat(black, white, :black, 6)
 }

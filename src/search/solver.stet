@@ -28,7 +28,7 @@ internal type Outcome =
 const max_remembered = 1_000_000
 
 internal type Solver {
-  known: Map<(Attack, Moves), Win?> = Map(),
+  pub readonly known: Map<(Attack, Moves), Win?> = Map(),
   // How much each cell has done for either side so far. The best are tried first.
   merit: [Int; cell_count] = [0; cell_count],
 }
