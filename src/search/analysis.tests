@@ -1,3 +1,4 @@
+import random
 import geometry/grid { Player }
 import notation/names { parse_cell }
 import ./model { Model, no_win, small_position }
@@ -61,4 +62,22 @@ test "a quiet position isn't searched again for each defence" {
   black = cells_named("i11 e4 h10 j9 c8 c6 a11 e2 c10 h8 i6 h7")
   white = cells_named("a10 e11 k1 k7 e10 f1 j6 b9 d9 f3 k4 c9")
   expect_no_search_without_a_threat(black, white, :black, 6)
+}
+
+test "no defence is searched unless there's a threat" (seed: u32, defender: Player) {
+  var rng = random.new(seed), black = Cells.empty(), white = Cells.empty(), analyst = Analyst()
+  for cell in 0..121 {
+    match rng.below(5) {
+      0 => black = black.plus(cell)
+      1 => white = white.plus(cell)
+      else => {}
+    }
+  }
+
+  passed = Position(black, white, defender.opponent)
+  if passed.victory() is not none { return }
+  for depth in 1..=5 {
+    if analyst.forced_win(passed, depth) is not none { return }
+    expect_no_search_without_a_threat(black, white, defender, depth)
+  }
 }
