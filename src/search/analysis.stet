@@ -7,7 +7,7 @@ import geometry/bitboard { Cells, is_in_reading_order }
 import geometry/chains { has_won }
 import geometry/grid { Cell }
 import geometry/positions { Position }
-import ./attacks { Attack, Moves, max_depth }
+import ./attacks { Attack, Moves, max_depth, keeps_route, win_carries_over }
 import ./planner { write_plan }
 import ./plans { ForcedWin, Game, game_at, more_moves_are_enough }
 import ./solver { Solver }
@@ -133,8 +133,16 @@ pub fn Analyst.longest_defences(edit self, position: Position, depth: Depth) -> 
   proved require not has_won(position.stones(position.to_move.opponent), position.to_move.opponent)
   claim are_longest_defences(result, position, depth)
 
-  var escapes = List<Cell>(), longest = List<Cell>(), most_moves = 0
   cells = position.empty_cells().list()
+
+  // A stone never hurts its owner, so if a pass would hold out, every move does.
+  threat = @solver.quickest_win(Attack(position, position.to_move.opponent), depth)
+  if threat is none and not cells.is_empty() {
+    proof no_threat_needs_no_defence(position, depth)
+    return :escape(cells)
+  }
+
+  var escapes = List<Cell>(), longest = List<Cell>(), most_moves = 0
   for at, cell in cells {
     invariant 0 <= most_moves <= depth
     invariant hold_out_among(escapes, cells[..at], position, depth)

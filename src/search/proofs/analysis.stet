@@ -83,6 +83,29 @@ spec fn are_decided(wins: [ForcedWin], undecided: Cells, position: Position, lim
     }
 }
 
+proof fn no_threat_needs_no_defence(position: Position, depth: Depth) {
+  spec attack = Attack(position, position.to_move.opponent)
+
+  require not attack.can_connect(depth)
+
+  claim every cell: Cell {
+    holds_out(position, cell, depth) == position.empty_cells().has(cell)
+  } by {
+    if position.empty_cells().has(cell) {
+      next = position.after(cell)
+      defended = Attack(next, next.to_move)
+      search_sees_every_win(next)
+      prove every path: List<Cell> {
+        if defended.is_route(path, depth) { keeps_route(defended, attack, path) }
+      } by {
+        prove every step in path { defended.stones.union(defended.empty).has(step) }
+      }
+
+      win_carries_over(defended, depth, attack, depth)
+    }
+  }
+}
+
 proof fn beaten_stays_beaten(position: Position) {
   claim every cell: Cell {
     every limit in 0..=max_depth {
