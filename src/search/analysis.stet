@@ -157,6 +157,7 @@ pub fn Analyst.longest_defences(edit self, position: Position, depth: Depth) -> 
       continue
     }
 
+    prove win.moves > 0  // Without this, the last invariant takes a long search.
     proof beaten_stays_beaten(position)
     prove holds_out(position, cell, win.moves - 1) and not holds_out(position, cell, win.moves)
     proof one_more_defence([], cells, at, position, win.moves - 1)
