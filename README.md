@@ -44,12 +44,12 @@ A win in 3 means that the winner's third stone completes the chain, so filling a
 
 The exit code is 1 if `--puzzle` finds no solution or several, 2 for a bad position or option, 3 if the output couldn't be written, and otherwise 0.
 
-On 60 game-like positions, a search to depth 7 took at most 0.3 seconds, and to depth 9 at most 25, though others have taken over half a minute. `--moves` and `--puzzle` have to settle every cell, and took up to 3 seconds at depth 7, a minute at depth 8 and longer at depth 9. The solution of a deep win can have thousands of lines.
+On 60 game-like positions, a search to depth 7 took at most 0.3 seconds, and to depth 9 at most 25, though others have taken over half a minute. `--moves` and `--puzzle` have to settle every cell, and took up to 3 seconds at depth 7, a minute at depth 8 and longer at depth 9. `--defences` also tries every cell if there's a threat, and can take over a minute at depth 9. The solution of a deep win can have thousands of lines.
 
 ## Writing a position
 Black (X) joins the top and bottom, and moves first. White (O) joins the left and right. `#` starts a comment.
 - **A move list** has cells from a1 to k11, between spaces, commas or line breaks, with or without numbers such as `1.`. Numbers may count moves or pairs of moves, and a list that doesn't fit them is refused. The second move may be `swap` (or `swap-pieces`), or `swap-sides`. The last may be `resign`.
-- **A diagram** has 11 rows of `.`, `X` or `B`, and `O` or `W`, in either case. Spaces, column letters and row numbers are optional. Add the line `Black to move` or `White to move`, or else the side with fewer stones moves, and Black if they're level. Moves may follow it.
+- **A diagram** has 11 rows of `.`, `X` or `B`, and `O` or `W`, in either case. Spaces, column letters and row numbers are optional. However it's indented, it's read as leaning the way that the one above does, so b1 touches a2. Add the line `Black to move` or `White to move`, or else the side with fewer stones moves, and Black if they're level, which is the wrong guess after a `swap`. Moves may follow it.
 
 ## What's proved, and what isn't
 The proofs begin once the text has been read as stones and moves, and end before the answer is put into words. They cover every run that gives an answer, and don't show that a run will.
@@ -68,7 +68,7 @@ From those two, it's proved that a puzzle passes exactly when nobody has won and
 **Only tested:**
 - That the search never offers a false win, which would stop the program. Its zones and its way of finding bridges could be wrong in that way, but couldn't hide a win.
 - That the swap is never a defence, which the proofs' game leaves out. From each of the 121 openings, no chain can be finished within 9 moves.
-- Reading the text. Generated diagrams and move lists, in a mix of the styles above, are compared with the stones that they were written from, and ones with a bad row or word have to be refused.
+- Reading the text. Generated diagrams and move lists, in a mix of the styles above, are compared with the stones that they were written from, and ones with a bad row or word, or with numbered moves that are lost or out of order, have to be refused.
 - Putting the answers into words, and the exit codes. Printed solutions of every length from 1 to 9 are read back and checked against every defence, along with their lists of bridges. The printed lists and verdicts are compared with an independent player's, up to depth 4. That includes which first moves `--defences` gives the answers to.
 
 ## The code
