@@ -1,22 +1,7 @@
 # Notes
 
 ## Open questions about the spec
-- **Does filling a bridge count as a move?** Here it does. "A win in 3" means that the winner's
-  third stone completes a solid chain, so a chain that hangs on two bridges is still two moves from
-  won. Some books stop counting once only bridges are left, and would give a smaller number.
-- **How many is "a few moves"?** The default is 3, and the most is 9. Within 9 moves nobody can win
-  from a board that has one stone, so the swap is never a defence that the search has to answer.
-- **Does a slower win spoil a puzzle?** Only if it's within the depth that was asked for. A first
-  move that wins in 4 doesn't spoil a win in 3.
-- **Which swap is meant?** Plain `swap` takes over the first stone: it turns white and is mirrored
-  in the long diagonal. `swap-sides` is accepted too, and leaves the board as it is.
-- **Should a diagram have to say whose turn it is?** Here it needn't. But after a `swap`, level
-  stones mean that it's White's turn, and the guess is Black. The answer says who it took to move.
-- **Should every printed reply be the quickest?** Here only the first move is. A reply may fill a
-  bridge when the defence has left a win in one move elsewhere. Quickest replies would make the
-  solutions longer, and lose "then fills".
-- **Is a puzzle sound if its only solution is quicker than the depth?** Here it is, with exit code
-  0, and the answer says how quick it is. A composer who wants a win in exactly 3 has to read that.
+None. The owner has settled the seven that were here, and they're listed at the end.
 
 ## Rules that must always hold
 1. I'm told that a player has won exactly when one chain of their stones touches both of their
@@ -28,6 +13,10 @@
 5. No win within the depth is missed, so a puzzle that's called sound has no second solution, and
    the lists of winning moves and of longest defences are complete.
 6. The position that's analyzed is the one that I pasted. What can't be read is refused.
+7. A review calls a stone a mistake exactly when another empty cell had a better grade. Every grade
+   that I'm shown is right, and no best cell is left out.
+8. Every win or loss that a review reports answers every legal defence, and agrees with what
+   `--before` says of that position at the same depth.
 
 ## Other rules that a user would notice
 - The first move that's shown is one of the quickest. Later replies always win in time, but aren't
@@ -35,7 +24,7 @@
 - Defences that escape a win within the depth all count as the longest, since nothing is known
   beyond it.
 - A finished game is drawn with its winning chain in capitals, and the other stones in lower case.
-  The chain is a shortest one. No option adds anything, and `--puzzle` exits with 1.
+  The chain is a shortest one. Only `--review` adds anything, and `--puzzle` exits with 1.
 - `--puzzle`, `--moves` and `--defences` may be combined, and are printed in place of the solution.
 - Empty input is refused, and so is a move after a win or a resignation. A resignation doesn't count
   as a win.
@@ -43,3 +32,32 @@
   either moves or pairs all the way through, and the swap counts as a move. A loss that still fits
   isn't noticed: `1. f6 e7 3. g5` is read as three moves, though it could have lost its second pair.
 - A diagram may have any number of stones of each color, but a row number has to be the right one.
+- `--review` grades a stone `wins in N`, `undecided` or `loses in N`, best first, with the fewest
+  moves for N. A quicker win is better, and so is a slower loss. Mistakes don't change the exit code.
+- A review's last line goes by the stones alone, so it can name a player who then resigned.
+- A swap is never a mistake, and is never suggested. It's the side to move who resigns, and that's a
+  mistake only if they had a forced win within the depth, so never once the game has been won.
+- `--review` and `--before` count moves one at a time from 1, whatever numbers the record uses. Swaps
+  and resignations count, and a diagram's stones don't.
+- `--before N` answers as if the position before move N had been pasted alone, exit code and all.
+  The rest of the record still has to be readable and legal.
+- `--review` is refused if no stone is played, or with `--before`, `--puzzle`, `--moves` or
+  `--defences`. So is an N that isn't one of the record's moves.
+- Reviewing an ordinary 60-move game at depth 7 takes seconds, not minutes.
+
+### Settled by the owner
+- **Filling a bridge counts as a move.** "A win in 3" means that the winner's third stone completes
+  a solid chain, so a chain that hangs on two bridges is still two moves from won.
+- **"A few moves" is 3 by default, and at most 9.** With `--review` or `--before`, the default is 7.
+  Within 9 moves nobody can win from a board that has one stone, so the swap is never a defence that
+  the search has to answer.
+- **A slower win spoils a puzzle only if it's within the depth** that was asked for. A first move
+  that wins in 4 doesn't spoil a win in 3.
+- **Plain `swap` takes over the first stone:** it turns white and is mirrored in the long diagonal.
+  `swap-sides` is accepted too, and leaves the board as it is.
+- **A diagram needn't say whose turn it is.** After a `swap`, level stones mean that it's White's
+  turn, though the guess is Black. The answer says who it took to move.
+- **Only the first move of a solution has to be the quickest.** A reply may fill a bridge when the
+  defence has left a win in one move elsewhere.
+- **A puzzle is sound even if its only solution is quicker than the depth.** The exit code is 0, and
+  the answer says how quick it is.
