@@ -32,15 +32,19 @@ A win in 3 means that the winner's third stone completes the chain, so filling a
 
 | Option | What it does |
 |-|-|
-| `--depth N` | Looks for wins of up to N moves, from 1 to 9. The default is 3. |
+| `--depth N` | Looks for wins of up to N moves, from 1 to 9. The default is 3, or 7 with `--before`. |
 | `--puzzle` | Checks that exactly one first move wins within the depth. |
 | `--moves` | Lists every move that keeps a win alive within the depth, by how long it takes. |
 | `--defences` | Lists every defence that holds out longest. If the side to move has a win, these are the answers to each quickest first move. Otherwise they're the side to move's own defences. |
+| `--before N` | Analyzes the position just before move N, as if it had been pasted alone. It works with the options above. The whole record still has to be legal. |
 
     ./hex --puzzle examples/win-in-3.txt
     ./hex --moves --depth 5 examples/win-in-3.txt
     (cat examples/win-in-3.txt; echo d6) | ./hex --defences
     echo '1. c2 2. swap 3. f6' | ./hex
+    echo '1. c2 swap 2. f6 e7' | ./hex --before 4
+
+Moves are counted one at a time from 1, whatever numbers the record uses, so e7 is move 4 there. Swaps and resignations count. After a diagram, the first move that follows it is 1. Without one, `--before 1` is the empty board.
 
 The exit code is 1 if `--puzzle` finds no solution or several, 2 for a bad position or option, 3 if the output couldn't be written, and otherwise 0.
 

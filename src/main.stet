@@ -3,7 +3,8 @@ import io
 import system
 import geometry/grid { Cell }
 import geometry/positions { Position }
-import notation/reader { read_position }
+import notation/reader { read_record }
+import notation/record { Record }
 import search/analysis { Analyst, Depth }
 import search/plans { game_at }
 import ./report
@@ -11,15 +12,35 @@ import ./report
 // Analyzes a position in 11 by 11 Hex.
 data Options {
   file: cli.FileOrDash?,  // the position, which is otherwise read from standard input
-  depth: Depth = 3,       // the most moves that a win may take, from 1 to 9
-  puzzle: Bool,           // check that exactly one first move wins, and exit with 1 if not
-  moves: Bool,            // list every move that keeps a win alive
-  defences: Bool,         // list every defence that holds out longest
+  // the most moves that a win may take, from 1 to 9 (3 by default, or 7 with --before)
+  depth: Depth?,
+  puzzle: Bool,    // check that exactly one first move wins, and exit with 1 if not
+  moves: Bool,     // list every move that keeps a win alive
+  defences: Bool,  // list every defence that holds out longest
+  // analyze the position just before move N, counting each move, swap or resignation from 1
+  before: Int?,
 }
 
-Options is cli.Cli { file as "FILE", depth as "-d --depth N" }
+Options is cli.Cli {
+  file as "FILE", depth as "-d --depth N", before as "--before N"
+}
+
+// Looking back at a game needs a deeper search, since 3 sees only its last few moves.
+fn Options.search_depth(self) -> Depth {
+  @depth else (if @before is none { 3 } else { 7 })
+}
 
 data Answer { text: Text, is_bad_puzzle: Bool }
+
+// The options ask about a move that the record doesn't have.
+type Refusal = no_such_move(number: Int, move_count: Int)
+
+fn Refusal.message(self) -> Text {
+  match self {
+    :no_such_move(number, count) => "there's no move {number}: the record has "
+      + "{count.with_noun("move", "moves")}, and they're counted one at a time from 1"
+  }
+}
 
 const bad_puzzle: u8 = 1
 const bad_input: u8 = 2
@@ -35,14 +56,22 @@ spec fn is_sound_puzzle(position: Position, depth: Int) -> Bool {
   not position.is_over() and any move: Cell { game_at(position).is_only_solution(move, depth) }
 }
 
+fn answer_about(record: Record, options: Options) -> Answer fails Refusal {
+  number = options.before else return analyze(record.final_position, options)
+  position =
+    record.position_before(number) else fail Refusal.no_such_move(number, record.turns.size)
+  analyze(position, options)
+}
+
 fn analyze(position: Position, options: Options) -> Answer {
-  claim result.is_bad_puzzle == (options.puzzle and not is_sound_puzzle(position, options.depth))
+  claim result.is_bad_puzzle
+    == (options.puzzle and not is_sound_puzzle(position, options.search_depth()))
 
   if position.victory() is some(victory) {
     return Answer { text: report.victory(position, victory), is_bad_puzzle: options.puzzle }
   }
 
-  depth = options.depth
+  depth = options.search_depth()
   var analyst = Analyst(), sections = List<Text>(), is_bad_puzzle = false
   if options.puzzle or options.moves {
     wins = analyst.winning_moves(position, depth)
@@ -96,11 +125,9 @@ fn report_error(exit_code: u8, message: Str) -> u8 {
 fn main() -> u8 {
   options = cli.read<Options>("hex") catch e { return cli.report(e) }
   input = read_input(options.file) catch e { return report_error(bad_input, "{e}") }
-  position = read_position(input.utf8_lossy()) catch e {
-    return report_error(bad_input, e.message())
-  }
+  record = read_record(input.utf8_lossy()) catch e { return report_error(bad_input, e.message()) }
 
-  answer = analyze(position, options)
+  answer = answer_about(record, options) catch e { return report_error(bad_input, e.message()) }
   io.with_stdout(add => add(answer.text)) catch e {
     return report_error(lost_output, "the output is incomplete: {e}")
   }

@@ -192,3 +192,74 @@ test "a reader that goes away ends the tool with 141" with scenarios {
     expect process.wait_for_exit(1m) == 141
   })
 }
+
+// Black wins, after mistakes by both sides.
+const swapped_game = "i9 swap j9 k8 j8 g5 j4 b6 j2 i6 j6 a5 j3 a8 j5 g8 j7 j1 e8 i8 k1 i10 k9 k10 "
+  + "j10 h7 e9 i11 j11"
+
+// It's numbered in pairs, and has 23 moves.
+const resigned_game = """
+  1. j3 j6
+  2. d10 h3
+  3. d8 e6
+  4. j2 h5
+  5. i6 i5
+  6. j5 j4
+  7. f4 g5
+  8. d6 d7
+  9. c8 c7
+  10. b7 b8
+  11. f5 f6
+  12. resign
+  """
+
+test "--before goes back to a move, and looks 7 moves ahead by default" with scenarios {
+  with_tool(() => {
+    expect answer("--before 19 --defences", resigned_game)
+      == "Black holds out longest by: k3 k4 f5 f6 a8\nWhite then needs 5 moves."
+    expect answer("--before 23 --puzzle -d 2", swapped_game)
+      == "The puzzle is sound: j10 is the only first move that wins within 2 moves."
+    expect answer("--before 1", "f6") == "Black has no forced win within 7 moves."
+  })
+}
+
+test "--before answers as if that position had been pasted alone" with scenarios {
+  moves = "{swapped_game} resign".words().map(word => "{word}")
+  options = each("", "--puzzle", "--moves --defences")
+  with_tool(() => {
+    for played in 1..moves.size {
+      expect run_command("-d 3 {options} --before {played + 1}", input: moves.join(" "))
+        == run_command("-d 3 {options}", input: moves[..played].join(" "))
+    }
+
+    expect run_command("-d 3 {options} --before 1", input: swapped_game)
+      == run_command("-d 3 {options}", input: "...........\n".repeat(11))
+  })
+}
+
+test "the first move after a diagram is move 1" with scenarios {
+  with_tool(() => {
+    expect answer("--before 1 -d 3", "{two_bridges}\n24. b7 25. a7") == answer("", two_bridges)
+  })
+}
+
+fn refusal(message: Str) -> CommandResult {
+  CommandResult { exit_code: 2, stderr: "hex: {message}\n" }
+}
+
+test "--before needs one of the record's moves, and a record that's legal throughout"
+    with scenarios {
+  counting = "and they're counted one at a time from 1"
+  with_tool(() => {
+    for number in [-1, 0, 24] {
+      expect run_command("--before {number}", input: resigned_game)
+        == refusal("there's no move {number}: the record has 23 moves, {counting}")
+    }
+
+    expect run_command("--before 1", input: two_bridges)
+      == refusal("there's no move 1: the record has 0 moves, {counting}")
+    expect run_command("--before 2", input: "f6 e7 g5 e7")
+      == refusal("line 1: e7 already has a stone")
+    expect run_command("--before f6 game") == refusal("--before has to be an integer (see --help)")
+  })
+}

@@ -1,16 +1,15 @@
 // Move lists, such as "1. f6 2. swap 3. e7".
 
-import geometry/grid { Cell }
 import geometry/positions { Position }
 import ./names { parse_cell }
 import ./numbering { Numbering }
 import ./problems { Problem }
-
-type Move = stone(Cell) | swap_pieces | swap_sides | resign
+import ./record { Move, Turn }
 
 // A game that's being replayed from its record.
 internal type Game {
   pub readonly position: Position,
+  pub readonly turns: List<Turn> = [],
   numbering: Numbering,
   has_swapped: Bool = false,
   has_resigned: Bool = false,
@@ -65,12 +64,17 @@ spec fn Game.allows(self, move: Move) -> Bool {
 fn Game.play(edit self, move: Move) {
   claim succeeds == (old self).allows(move)
   claim if succeeds {
+    @turns == old @turns + [Turn { position: old @position, move }]
+  }
+
+  claim if succeeds {
     match move {
-      :stone(cell) => self == Game { ..old self, position: (old @position).after(cell) }
+      :stone(cell) => self
+        == Game { ..old self, turns: @turns, position: (old @position).after(cell) }
       :swap_pieces =>
         @position == (old @position).after_swap() and @has_swapped and not @has_resigned
-      :swap_sides => self == Game { ..old self, has_swapped: true }
-      :resign => self == Game { ..old self, has_resigned: true }
+      :swap_sides => self == Game { ..old self, turns: @turns, has_swapped: true }
+      :resign => self == Game { ..old self, turns: @turns, has_resigned: true }
     }
   }
 
@@ -79,6 +83,7 @@ fn Game.play(edit self, move: Move) {
     fail Problem.already_won(victory.winner)
   }
 
+  turn = Turn { position: @position, move }
   match move {
     :stone(cell) => {
       if not @position.empty_cells().has(cell) { fail Problem.occupied(cell) }
@@ -94,6 +99,8 @@ fn Game.play(edit self, move: Move) {
     }
     :resign => @has_resigned = true
   }
+
+  @turns.push(turn)
 }
 
 // Splits the 12 from "12.f6", or from "12." alone.

@@ -1,10 +1,10 @@
 // Reads a pasted position, which is a diagram, a move list, or a diagram and then a move list.
 pub module
 
-import geometry/positions { Position }
 import ./diagram { Diagram, is_whole_row }
 import ./move_list { Game, is_only_numbering, looks_like_moves }
 import ./problems { Problem }
+import ./record { Record }
 
 pub type Unreadable = no_position | at_line(Int, Problem)
 
@@ -17,7 +17,7 @@ pub fn Unreadable.message(self) -> Text {
 
 data Line { number: Int, text: Str }
 
-pub fn read_position(text: Str) -> Position fails Unreadable {
+pub fn read_record(text: Str) -> Record fails Unreadable {
   plain = with_plain_spacing(text)
   lines = meaningful_lines(plain)
   if lines.is_empty() { fail Unreadable.no_position }
@@ -28,7 +28,7 @@ pub fn read_position(text: Str) -> Position fails Unreadable {
     game.play_line(line.text) catch problem { fail Unreadable.at_line(line.number, problem) }
   }
 
-  game.position
+  Record { turns: game.turns, final_position: game.position }
 }
 
 // Returns how many lines come before the move list.

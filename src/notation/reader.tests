@@ -1,7 +1,10 @@
 import random
 import geometry/bitboard { Cells }
 import geometry/grid { Cell, Player }
+import geometry/positions { Position }
 import ./diagram { draw }
+
+fn read_position(text: Str) -> Position { read_record(text).final_position }
 
 test "a move list may have several lines, and comments" {
   expect read_position("\u{feff}# Round 1\r\nf6 # the center\r\n\r\ne7") == read_position("f6 e7")
@@ -278,4 +281,24 @@ test "every kind of line break reads the same, and counts as one line" (seed: u3
 
 test "the first move's number may be on a line of its own" {
   expect read_position("1.\nf6\n2.\ne7") == read_position("f6 e7")
+}
+
+test "the position before a move is that of the record cut short there" (seed: u32) {
+  var rng = random.new(seed), moves = List<Text>()
+  for cell in random_moves(edit rng) { moves.push(write_move(cell, edit rng)) }
+
+  // The long diagonal is its own mirror, so no later stone can be where the swap puts this one.
+  moves.retain(move => move.lower_ascii() != "f6")
+  moves.insert(0, each("f6", "f6 swap", "f6 swap-sides"))
+  words = "{moves.join(" ")} resign".words().map(word => "{word}")
+  empty_board = draw(Position.opening())
+  record = read_record(each("", empty_board) + write_game(words, edit rng))
+  for played in 0..words.size {
+    expect record.position_before(played + 1)
+      == read_position(empty_board + words[..played].join(" "))
+  }
+
+  for number in [Int.min_value(), -1, 0, words.size + 1, Int.max_value()] {
+    expect record.position_before(number) is none
+  }
 }
