@@ -32,6 +32,19 @@ pub fn Cells.only(cell: Cell) -> Cells {
   Cells { bits: U128 { low: 1 }.shl(cell) }
 }
 
+pub fn Cells.of(cells: [Cell]) -> Cells {
+  claim every cell: Cell { result.has(cell) == cells.has(cell) }
+
+  var set = Cells.empty()
+  for at, listed in cells {
+    invariant every cell: Cell { set.has(cell) == cells[..at].has(cell) }
+
+    set = set.plus(listed)
+  }
+
+  set
+}
+
 pub fn Cells.along(edge: Edge) -> Cells {
   claim every cell: Cell { result.has(cell) == is_on_edge(cell, edge) }
 

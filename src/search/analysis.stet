@@ -87,6 +87,21 @@ pub fn Analyst.forced_win(edit self, position: Position, depth: Depth) -> Forced
   @confirm(position, win.first_move, win.moves)
 }
 
+// Returns a quickest win that begins with this move.
+pub fn Analyst.win_by(edit self, position: Position, move: Cell, depth: Depth) -> ForcedWin? {
+  proved require not has_won(position.stones(position.to_move), position.to_move)
+
+  attack = Attack(position, position.to_move)
+  quickest = try @solver.quickest_win(attack, depth)
+  for moves in quickest.moves..depth + 1 {
+    if @solver.defend(attack.after_move(move), moves - 1) is :forced(_) {
+      return @confirm(position, move, moves)
+    }
+  }
+
+  none
+}
+
 // Returns a win for each first move that has one.
 pub fn Analyst.winning_moves(edit self, position: Position, depth: Depth) -> List<ForcedWin> {
   proved require not has_won(position.stones(position.to_move), position.to_move)
