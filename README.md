@@ -1,5 +1,5 @@
 # hex
-Analyzes a position in 11 by 11 Hex. It says whether someone has won and shows the chain. If not, it looks for a forced win for the side to move, and prints the first move, a reply to each defence and the bridges that it relies on.
+Analyzes a position in 11 by 11 Hex. It says whether someone has won and shows the chain. If not, it looks for a forced win for the side to move, and prints the first move, a reply to each defence and the bridges that it relies on. It can also review a whole game, and go back to any move.
 
 Build it with `stet build -o hex`. It reads the file that you name, or standard input.
 
@@ -32,11 +32,12 @@ A win in 3 means that the winner's third stone completes the chain, so filling a
 
 | Option | What it does |
 |-|-|
-| `--depth N` | Looks for wins of up to N moves, from 1 to 9. The default is 3, or 7 with `--before`. |
+| `--depth N` | Looks for wins of up to N moves, from 1 to 9. The default is 3, or 7 with `--review` or `--before`. |
 | `--puzzle` | Checks that exactly one first move wins within the depth. |
 | `--moves` | Lists every move that keeps a win alive within the depth, by how long it takes. |
 | `--defences` | Lists every defence that holds out longest. If the side to move has a win, these are the answers to each quickest first move. Otherwise they're the side to move's own defences. |
-| `--before N` | Analyzes the position just before move N, as if it had been pasted alone. It works with the options above. The whole record still has to be legal. |
+| `--review` | Lists the game's mistakes, and what was better. Of the other options, it takes only `--depth`. |
+| `--before N` | Analyzes the position just before move N, as if it had been pasted alone. It works with `--depth`, `--puzzle`, `--moves` and `--defences`. The whole record still has to be legal. |
 
     ./hex --puzzle examples/win-in-3.txt
     ./hex --moves --depth 5 examples/win-in-3.txt
@@ -44,11 +45,33 @@ A win in 3 means that the winner's third stone completes the chain, so filling a
     echo '1. c2 2. swap 3. f6' | ./hex
     echo '1. c2 swap 2. f6 e7' | ./hex --before 4
 
-Moves are counted one at a time from 1, whatever numbers the record uses, so e7 is move 4 there. Swaps and resignations count. After a diagram, the first move that follows it is 1. Without one, `--before 1` is the empty board.
+For `--review` and `--before`, moves are counted one at a time from 1, whatever numbers the record uses, so e7 is move 4 there. Swaps and resignations count. After a diagram, the first move that follows it is 1. Without one, `--before 1` is the empty board.
 
 The exit code is 1 if `--puzzle` finds no solution or several, 2 for a bad position or option, 3 if the output couldn't be written, and otherwise 0.
 
 On 60 game-like positions, a search to depth 7 took at most 0.3 seconds, and to depth 9 at most 25, though others have taken over half a minute. `--moves` and `--puzzle` have to settle every cell, and took up to 3 seconds at depth 7, a minute at depth 8 and longer at depth 9. `--defences` also tries every cell if there's a threat, and can take over a minute at depth 9. The solution of a deep win can have thousands of lines.
+
+## Reviewing a game
+`--review` prints the final position, and then the mistakes in the order that they were played.
+
+    $ echo i9 swap j9 k8 j8 g5 j4 b6 j2 i6 j6 a5 j3 a8 j5 g8 j7 j1 e8 i8 k1 \
+        i10 k9 k10 j10 h7 e9 i11 j11 | ./hex --review --depth 3
+    ...
+    Mistakes, looking 3 moves ahead:
+      22. White i10 (loses in 2), best: i11 (loses in 3)
+      23. Black k9 (undecided), best: j10 (wins in 2)
+      24. White k10 (loses in 2), best: j11 (undecided)
+      27. Black e9 (wins in 2), best: i11 j11 (wins in 1)
+    Black has a forced win from move 24 on.
+
+Each stone is graded on the position that it was played in. These are the grades, best first, and N is always the fewest moves that are needed:
+- `wins in N`: it forces a win in N moves within the depth, itself included. Smaller is better.
+- `undecided`: neither of the others.
+- `loses in N`: the opponent then has a forced win in N moves within the depth. Larger is better.
+
+A stone is a mistake if some empty cell had a better grade, and every cell with the best grade is listed. A swap is never a mistake, and is never suggested. It's the side to move who resigns, which is a mistake only if they had a forced win within the depth. The last line names the player whom the last stone's grade favors, and the earliest move from which every stone's grade does.
+
+Finished games are reviewed too. After a diagram, only the moves that follow it are, and a record in which no stone is played is refused. To see the win that was missed at move 23, run it again with `--before 23` in place of `--review`.
 
 ## Writing a position
 Black (X) joins the top and bottom, and moves first. White (O) joins the left and right. `#` starts a comment.

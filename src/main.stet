@@ -8,18 +8,21 @@ import notation/record { Record }
 import search/analysis { Analyst, Depth }
 import search/plans { game_at }
 import ./report
+import ./review { review_game }
 
 // Analyzes a position in 11 by 11 Hex.
 data Options {
   file: cli.FileOrDash?,  // the position, which is otherwise read from standard input
-  // the most moves that a win may take, from 1 to 9 (3 by default, or 7 with --before)
+  // the most moves that a win may take, from 1 to 9 (3 by default, or 7 with --review or --before)
   depth: Depth?,
   puzzle: Bool,    // check that exactly one first move wins, and exit with 1 if not
   moves: Bool,     // list every move that keeps a win alive
   defences: Bool,  // list every defence that holds out longest
-  // analyze the position just before move N, counting each move, swap or resignation from 1
-  before: Int?,
+  review: Bool,    // list the game's mistakes, and what was better
+  before: Int?,    // go back to just before move N, counting each stone, swap or resignation from 1
 }
+  where not (review and (before is not none or puzzle or moves or defences)),
+    "--review can't be used with --before, --puzzle, --moves or --defences"
 
 Options is cli.Cli {
   file as "FILE", depth as "-d --depth N", before as "--before N"
@@ -27,18 +30,19 @@ Options is cli.Cli {
 
 // Looking back at a game needs a deeper search, since 3 sees only its last few moves.
 fn Options.search_depth(self) -> Depth {
-  @depth else (if @before is none { 3 } else { 7 })
+  @depth else (if @review or @before is not none { 7 } else { 3 })
 }
 
 data Answer { text: Text, is_bad_puzzle: Bool }
 
 // The options ask about a move that the record doesn't have.
-type Refusal = no_such_move(number: Int, move_count: Int)
+type Refusal = no_such_move(number: Int, move_count: Int) | no_stones
 
 fn Refusal.message(self) -> Text {
   match self {
     :no_such_move(number, count) => "there's no move {number}: the record has "
       + "{count.with_noun("move", "moves")}, and they're counted one at a time from 1"
+    :no_stones => "there's nothing to review, since no stone is played"
   }
 }
 
@@ -57,10 +61,26 @@ spec fn is_sound_puzzle(position: Position, depth: Int) -> Bool {
 }
 
 fn answer_about(record: Record, options: Options) -> Answer fails Refusal {
+  if options.review {
+    if not record.turns.any(turn => turn.move is :stone(_)) { fail Refusal.no_stones }
+    return Answer { text: reviewed(record, options.search_depth()), is_bad_puzzle: false }
+  }
+
   number = options.before else return analyze(record.final_position, options)
   position =
     record.position_before(number) else fail Refusal.no_such_move(number, record.turns.size)
   analyze(position, options)
+}
+
+fn reviewed(record: Record, depth: Depth) -> Text {
+  position = record.final_position
+  ending = if position.victory() is some(victory) {
+    report.victory(position, victory)
+  } else {
+    report.open_game(position)
+  }
+
+  ending + report.game_review(record.turns, depth, review_game(record.turns, depth))
 }
 
 fn analyze(position: Position, options: Options) -> Answer {

@@ -4,10 +4,13 @@ import geometry/chains { is_shortest_winning_chain }
 import geometry/positions { Position, Victory }
 import notation/diagram { draw, draw_board }
 import notation/names { cell_name, cell_names, player_name }
+import notation/record { Turn }
 import search/analysis {
   Defences, Depth, are_longest_defences, are_ranked, are_winning_moves, is_quickest_win,
 }
+import search/grades { Grade }
 import search/plans { ForcedWin, game_at }
+import ./review { Review, Verdict }
 import ./solution
 
 pub fn open_game(position: Position) -> Text {
@@ -72,6 +75,43 @@ pub fn defences(position: Position, depth: Depth, found: Defences) -> Text {
       "Whatever {defender} plays, {attacker} then needs {move_count(moves)}.\n"
     :delay(cells, moves) => "{defender} holds out longest by: {cell_names(cells)}\n"
       + "{attacker} then needs {move_count(moves)}.\n"
+  }
+}
+
+pub fn game_review(turns: [Turn], depth: Depth, found: Review) -> Text {
+  var lines = ""
+  for at, verdict in found.verdicts {
+    line = mistake(verdict) else continue
+    lines.add("  {at + 1}. {player_name(turns[at].position.to_move)} {line}\n")
+  }
+
+  looking = "looking {move_count(depth)} ahead"
+  mistakes = if lines.is_empty() {
+    "No mistakes, {looking}.\n"
+  } else {
+    "Mistakes, {looking}:\n{lines}"
+  }
+
+  win = found.lasting_win else return "{mistakes}The game is undecided at that depth.\n"
+  "{mistakes}{player_name(win.player)} has a forced win from move {win.since} on.\n"
+}
+
+// Says what was played and what was best, if the move was a mistake.
+fn mistake(verdict: Verdict) -> Text? {
+  (played, best) = match verdict {
+    :stone(cell, grade, better) => ("{cell_name(cell)} ({grade_name(grade)})", try better)
+    :swap => return none
+    :resignation(better) => ("resigns", try better)
+  }
+
+  "{played}, best: {cell_names(best.cells.list())} ({grade_name(best.grade)})"
+}
+
+fn grade_name(grade: Grade) -> Text {
+  match grade {
+    :wins(moves) => "wins in {moves}"
+    :undecided => "undecided"
+    :loses(moves) => "loses in {moves}"
   }
 }
 
