@@ -10,7 +10,7 @@ import search/analysis {
 }
 import search/grades { Grade }
 import search/plans { ForcedWin, game_at }
-import ./review { Review, Verdict }
+import ./review { Review, Verdict, is_right_review }
 import ./solution
 
 pub fn open_game(position: Position) -> Text {
@@ -79,6 +79,8 @@ pub fn defences(position: Position, depth: Depth, found: Defences) -> Text {
 }
 
 pub fn game_review(turns: [Turn], depth: Depth, found: Review) -> Text {
+  proved require is_right_review(found, turns, depth)
+
   var lines = ""
   for at, verdict in found.verdicts {
     line = mistake(verdict) else continue

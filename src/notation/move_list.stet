@@ -63,9 +63,7 @@ spec fn Game.allows(self, move: Move) -> Bool {
 
 fn Game.play(edit self, move: Move) {
   claim succeeds == (old self).allows(move)
-  claim if succeeds {
-    @turns == old @turns + [Turn { position: old @position, move }]
-  }
+  claim if succeeds { @turns == old @turns + [Turn(old @position, move)] }
 
   claim if succeeds {
     match move {
@@ -83,7 +81,7 @@ fn Game.play(edit self, move: Move) {
     fail Problem.already_won(victory.winner)
   }
 
-  turn = Turn { position: @position, move }
+  before = @position
   match move {
     :stone(cell) => {
       if not @position.empty_cells().has(cell) { fail Problem.occupied(cell) }
@@ -100,7 +98,7 @@ fn Game.play(edit self, move: Move) {
     :resign => @has_resigned = true
   }
 
-  @turns.push(turn)
+  @turns.push(Turn(before, move))
 }
 
 // Splits the 12 from "12.f6", or from "12." alone.

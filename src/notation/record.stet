@@ -7,7 +7,19 @@ import geometry/positions { Position }
 pub type Move = stone(Cell) | swap_pieces | swap_sides | resign
 
 // A move, and the position just before it.
-pub data Turn { position: Position, move: Move }
+pub type Turn { pub readonly position: Position, pub readonly move: Move }
+  claim has_room_for(@position, @move)
+
+// A stone goes on an empty cell, in a game that nobody has won yet.
+pub spec fn has_room_for(position: Position, move: Move) -> Bool {
+  if move is :stone(cell) { not position.is_over() and position.empty_cells().has(cell) }
+}
+
+internal fn Turn.new(position: Position, move: Move) -> Turn {
+  proved require has_room_for(position, move)
+
+  Turn { position, move }
+}
 
 // A diagram's stones have no turns.
 pub data Record { turns: List<Turn>, final_position: Position }

@@ -91,9 +91,23 @@ pub fn Analyst.forced_win(edit self, position: Position, depth: Depth) -> Forced
 pub fn Analyst.win_by(edit self, position: Position, move: Cell, depth: Depth) -> ForcedWin? {
   proved require not has_won(position.stones(position.to_move), position.to_move)
 
+  spec game = game_at(position)
+  claim if result is some(win) {
+    win.position == position
+      and win.plan.move == move
+      and win.moves <= depth
+      and not game.wins_by(move, win.moves - 1)
+  } else {
+    not game.wins_by(move, depth)
+  }
+
+  proof search_sees_every_win(position)
+  proof more_moves_are_enough(game, depth)
   attack = Attack(position, position.to_move)
   quickest = try @solver.quickest_win(attack, depth)
   for moves in quickest.moves..depth + 1 {
+    invariant not game.wins_by(move, moves - 1)
+
     if @solver.defend(attack.after_move(move), moves - 1) is :forced(_) {
       return @confirm(position, move, moves)
     }
