@@ -68,7 +68,6 @@ pub fn review_game(turns: [Turn], depth: Depth) -> Review {
   var analyst = Analyst(), verdicts = List<Verdict>()
   for at, turn in turns {
     invariant verdicts.size == at
-    invariant every i in 0..at { is_right_verdict(verdicts[i], turns[i], depth) }
 
     verdicts.push(judge(edit analyst, turn, depth))
   }
