@@ -40,8 +40,8 @@ type Refusal = no_such_move(number: Int, move_count: Int) | no_stones
 
 fn Refusal.message(self) -> Text {
   match self {
-    :no_such_move(number, count) => "there's no move {number}: the record has "
-      + "{count.with_noun("move", "moves")}, and they're counted one at a time from 1"
+    :no_such_move(number, count) =>
+      "there's no move {number}: moves are counted one at a time from 1, and the record has {count}"
     :no_stones => "there's nothing to review, since no stone is played"
   }
 }

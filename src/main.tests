@@ -249,15 +249,15 @@ fn refusal(message: Str) -> CommandResult {
 
 test "--before needs one of the record's moves, and a record that's legal throughout"
     with scenarios {
-  counting = "and they're counted one at a time from 1"
+  counting = "moves are counted one at a time from 1"
   with_tool(() => {
     for number in [-1, 0, 24] {
       expect run_command("--before {number}", input: resigned_game)
-        == refusal("there's no move {number}: the record has 23 moves, {counting}")
+        == refusal("there's no move {number}: {counting}, and the record has 23")
     }
 
     expect run_command("--before 1", input: two_bridges)
-      == refusal("there's no move 1: the record has 0 moves, {counting}")
+      == refusal("there's no move 1: {counting}, and the record has 0")
     expect run_command("--before 2", input: "f6 e7 g5 e7")
       == refusal("line 1: e7 already has a stone")
     expect run_command("--before f6 game") == refusal("--before has to be an integer (see --help)")
