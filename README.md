@@ -51,6 +51,8 @@ The exit code is 1 if `--puzzle` finds no solution or several, 2 for a bad posit
 
 On 60 game-like positions, a search to depth 7 took at most 0.3 seconds, and to depth 9 at most 25, though others have taken over half a minute. `--moves` and `--puzzle` have to settle every cell, and took up to 3 seconds at depth 7, a minute at depth 8 and longer at depth 9. `--defences` also tries every cell if there's a threat, and can take over a minute at depth 9. The solution of a deep win can have thousands of lines.
 
+On about 300 generated games of up to 70 moves, `--review` at depth 7 typically took under a second, and at most about 30. Each further move of depth takes several times as long, so depth 9 can take minutes.
+
 ## Reviewing a game
 `--review` prints the final position, and then the mistakes in the order that they were played.
 
@@ -86,23 +88,29 @@ The proofs begin once the text has been read as stones and moves, and end before
 - Growing a chain reaches just the stones that are joined to it. It never steps off the board, wraps between rows or passes through an opponent's stone.
 - No forced win within the depth is missed, and none is quicker than the one that's found. That's judged by a game in which both sides may play on any empty cell, and covers all that the search skips or remembers.
 - No winning first move is left off the list, or given more moves than it needs. So a puzzle that's called sound has no second solution within the depth.
-- A move adds one stone for the side to move and passes the turn, and a swap mirrors the only stone and makes it White's. Each is accepted exactly when it's legal.
+- A move adds one stone for the side to move and passes the turn, and a swap mirrors the only stone and makes it White's. Each is accepted exactly when it's legal, and is recorded with the position that it was played in.
+- No stone has two grades, so none is both a win and a loss.
 
-**Checked on every run, by a check that's proved right:** each forced win, including each one behind `--puzzle`, `--moves` and `--defences`. A win that passes answers every legal defence, and connects before the opponent and within the moves that it states. It relies on a bridge only while both carriers are empty, and only if they join the two ends that it names. The replies that spell out a first move's bridges are proved to win as well. If a win ever failed the check, the program would stop rather than print it.
+**Checked on every run, by a check that's proved right:** each forced win, including each one behind `--puzzle`, `--moves` and `--defences`, and each win or loss in a review. A win that passes answers every legal defence, and connects before the opponent and within the moves that it states. It relies on a bridge only while both carriers are empty, and only if they join the two ends that it names. The replies that spell out a first move's bridges are proved to win as well. If a win ever failed the check, the program would stop rather than print it.
 
-From those two, it's proved that a puzzle passes exactly when nobody has won and one first move wins, and that a list of defences has just those that hold out longest.
+From those two, it's proved that a puzzle passes exactly when nobody has won and one first move wins, and that a list of defences has just those that hold out longest. So are these, of a review:
+- Every grade is right, with the fewest moves, by the same rules as the other answers.
+- A stone is a mistake exactly when some empty cell had a better grade. A resignation is one exactly when nobody had won and the side to move had a forced win within the depth. A swap never is.
+- The best cells are all those with the best grade, and no others.
+- The last line has the player whom the last stone favors, if any, and the earliest stone from which they all do.
 
 **Only tested:**
 - That the search never offers a false win, which would stop the program. Its zones and its way of finding bridges could be wrong in that way, but couldn't hide a win.
 - That the swap is never a defence, which the proofs' game leaves out. From each of the 121 openings, no chain can be finished within 9 moves.
 - Reading the text. Generated diagrams and move lists, in a mix of the styles above, are compared with the stones that they were written from, and ones with a bad row or word, or with numbered moves that are lost or out of order, have to be refused.
-- Putting the answers into words, and the exit codes. Printed solutions of every length from 1 to 9 are read back and checked against every defence, along with their lists of bridges. The printed lists and verdicts are compared with an independent player's, up to depth 4. That includes which first moves `--defences` gives the answers to.
+- Putting the answers into words, and the exit codes. Printed solutions of every length from 1 to 9 are read back and checked against every defence, along with their lists of bridges. The printed lists and verdicts are compared with an independent player's, up to depth 4. That includes which first moves `--defences` gives the answers to. Printed reviews are compared with that player's up to depth 3, and one of 60 moves with what `--before` says of each position at depth 7.
+- Acting on the options: the default depth, the refusals, and that `--before` answers as the shortened record would.
 
 ## The code
 | Where | What it has |
 |-|-|
 | src/geometry | Cells, 121-bit bitboards, flood fill and bridges |
-| src/notation | Move lists and diagrams |
-| src/search | The search, and the check of its plans. The rules of the game that the proofs go by are in plans.stet |
+| src/notation | Move lists and diagrams, and the record of a game |
+| src/search | The search, the check of its plans, and the grades of stones. The rules of the game that the proofs go by are in plans.stet |
 | src/search/proofs | The lemmas behind the search's claims |
-| src | The command and its wording |
+| src | The command, the review of a game, and their wording |
