@@ -1,14 +1,22 @@
 # Notes
 
 ## Open questions about the spec
-None. The owner has settled the seven that were here, and they're listed at the end.
+- **May two bridges of a "joined by bridges" chain share a carrier?** The ticket only asks that the
+  carriers are empty. But a stone in a shared carrier attacks both bridges, and only one can be
+  saved, so "wins within N moves" could be false, against rule 3. So they may not, as in the
+  solutions: the line shows the fewest bridges that share none, or isn't printed. That's so even on
+  the player's own turn, when they might take the shared cell first, since the bridges that are
+  listed still wouldn't answer a stone there. The search finds such a win, if it's within the depth.
+
+The owner has settled seven earlier questions, which are listed at the end.
 
 ## Rules that must always hold
 1. I'm told that a player has won exactly when one chain of their stones touches both of their
    edges, and the chain that I'm shown is such a chain.
 2. A chain never steps off the board, never wraps from one row into the next, and never passes
    through an opponent's stone.
-3. A forced win that I'm shown answers every legal defence within the stated number of moves.
+3. A forced win that I'm shown answers every legal defence within the stated number of moves. That
+   includes the win of a player who is said to be joined by bridges.
 4. A bridge counts as safe only while both of its carrier cells are empty.
 5. No win within the depth is missed, so a puzzle that's called sound has no second solution, and
    the lists of winning moves and of longest defences are complete.
@@ -17,6 +25,8 @@ None. The owner has settled the seven that were here, and they're listed at the 
    that I'm shown is right, and no best cell is left out.
 8. Every win or loss that a review reports answers every legal defence, and agrees with what
    `--before` says of that position at the same depth.
+9. The line that says who is joined by bridges is the same at every depth, and with every option
+   that shows that position. It changes no other answer, and no exit code.
 
 ## Other rules that a user would notice
 - The first move that's shown is one of the quickest. Later replies always win in time, but aren't
@@ -25,6 +35,10 @@ None. The owner has settled the seven that were here, and they're listed at the 
   beyond it.
 - A finished game is drawn with its winning chain in capitals, and the other stones in lower case.
   The chain is a shortest one. Only `--review` adds anything, and `--puzzle` exits with 1.
+- Until the game is won, a player whose stones lead from edge to edge, by touching and by safe
+  bridges, is said to be joined, whoever is to move or has resigned. The line has a chain with the
+  fewest bridges, however many, in order from the top or the left edge, and counts a move for each.
+  A quicker win may exist.
 - `--puzzle`, `--moves` and `--defences` may be combined, and are printed in place of the solution.
 - Empty input is refused, and so is a move after a win or a resignation. A resignation doesn't count
   as a win.
