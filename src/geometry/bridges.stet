@@ -67,13 +67,42 @@ pub fn bridges_across(stones: Cells, empty: Cells, player: Player, limit: Int) -
   for count in 0..=limit {
     invariant count == 0 or not has_won(stones, player)
 
-    if continue_from(rooted, stones, empty, player.last_edge, count) is some(found) { return found }
-    if count == 0 { continue }
-    for stone in to_first_edge.difference(rooted).list() {
-      bridge = edge_bridge(stone, player.first_edge)
-      found = cross(bridge, stone, stones.difference(rooted), empty, player.last_edge, count)
-      if found is not none { return found }
-    }
+    found = set_out(rooted, to_first_edge, stones, empty, player, count)
+    if found is not none { return found }
+  }
+
+  none
+}
+
+// The same, however many bridges it takes. They're in order, from the player's first edge.
+pub fn fewest_bridges_across(stones: Cells, empty: Cells, player: Player) -> List<Bridge>? {
+  rooted = flood(Cells.along(player.first_edge), stones)
+  to_first_edge = bridged_to_edge(stones, empty, player.first_edge)
+
+  // If every way across is spoiled by a shared carrier, the search has to try them all. Looking for
+  // any chain first does that once, and not once for each count. Each bridge takes two empty cells.
+  enough = try set_out(rooted, to_first_edge, stones, empty, player, empty.size() / 2)
+  bridges_across(stones, empty, player, enough.size)
+}
+
+// Finds at most `limit` bridges that cross the board. They begin at the stones that are `rooted` in
+// the first edge, or with a bridge from that edge to one of `to_first_edge`.
+fn set_out(
+  rooted: Cells,
+  to_first_edge: Cells,
+  stones: Cells,
+  empty: Cells,
+  player: Player,
+  limit: Int,
+) -> List<Bridge>? {
+  claim if rooted.overlaps(Cells.along(player.last_edge)) { result is not none }
+
+  if continue_from(rooted, stones, empty, player.last_edge, limit) is some(found) { return found }
+  if limit == 0 { return none }
+  for stone in to_first_edge.difference(rooted).list() {
+    bridge = edge_bridge(stone, player.first_edge)
+    found = cross(bridge, stone, stones.difference(rooted), empty, player.last_edge, limit)
+    if found is not none { return found }
   }
 
   none

@@ -43,6 +43,40 @@ test "two bridges can't share a carrier" {
   empty = cells([(4, 6), (5, 5), (6, 5)])
   expect may_reach(:bottom, above, stones, empty, 2)
   expect bridges_across(stones, empty, :black, 9) == none
+  expect fewest_bridges_across(stones, empty, :black) == none
+}
+
+fn marked(mark: u8, board: Str) -> Cells {
+  marks = board.replace("\n", "")
+  var set = Cells.empty()
+  for cell in 0..cell_count {
+    if marks[cell] == mark { set = set.plus(cell) }
+  }
+
+  set
+}
+
+test "a chain may have any number of bridges" {
+  board = """
+    ..O...O....
+    O..XO.X....
+    OX..X..XOO.
+    ..X..OXOX..
+    X..XO..X.X.
+    .X.O.X....X
+    XO.X..X.X..
+    .X..O..XOX.
+    .X..X..X..X
+    X.X..X.O..X
+    OOO..OO.X..
+    """
+  expect fewest_bridges_across(marked('X', board), marked('.', board), :black)?.size == 22
+}
+
+test "the chain with the fewest bridges is chosen, wherever it lies" {
+  // The search comes to the stepping stones first, but the column needs only two bridges.
+  stones = stepping_stones().union(cells(List.filled_by(9, row => (row + 1, 9))))
+  expect fewest_bridges_across(stones, all_but(stones), :black)?.size == 2
 }
 
 test "the bridges that are found are safe, and any way to fill them makes a chain" (
