@@ -7,9 +7,9 @@ import ./bitboard { Cells }
 import ./chains { flood, flood_finds_a_win, has_won }
 import ./grid { Cell, Direction, Edge, Player, is_on_edge, next_to, touches }
 
-pub type FarEnd = stone(Cell) | edge(Edge)
+pub type End = stone(Cell) | edge(Edge)
 
-pub data Bridge { stone: Cell, far_end: FarEnd, carriers: (Cell, Cell) }
+pub data Bridge { stone: Cell, far_end: End, carriers: (Cell, Cell) }
 
 pub fn Bridge.is_safe(self, empty: Cells) -> Bool {
   @carriers.0 != @carriers.1 and empty.has(@carriers.0) and empty.has(@carriers.1)

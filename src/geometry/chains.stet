@@ -84,12 +84,12 @@ fn grow(reached: Cells, stones: Cells) -> Cells {
   reached.union(reached.neighbors().intersection(stones))
 }
 
-spec fn leads_between(path: [Cell], start: Cells, goal: Cells, stones: Cells) -> Bool {
+pub spec fn leads_between(path: [Cell], start: Cells, goal: Cells, stones: Cells) -> Bool {
   is_chain(path, stones) and start.has(path[0]) and goal.has(path[path.size - 1])
 }
 
 // Floods outward a step at a time, and traces the chain back as the calls return.
-fn chain_between(start: Cells, goal: Cells, stones: Cells) -> List<Cell>? {
+pub fn chain_between(start: Cells, goal: Cells, stones: Cells) -> List<Cell>? {
   proved require every cell: Cell {
     if start.has(cell) { stones.has(cell) }
   }

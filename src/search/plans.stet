@@ -303,7 +303,7 @@ fn Sequel.is_sound(self, attacker: Player, own: Cells, empty: Cells, moves: Int)
 }
 
 // Returns true if each bridge is safe, and no two share a carrier.
-fn are_safe_together(bridges: [Bridge], empty: Cells) -> Bool {
+internal fn are_safe_together(bridges: [Bridge], empty: Cells) -> Bool {
   claim if result {
     are_apart(bridges) and every bridge in bridges { bridge.is_safe(empty) }
   }
