@@ -9,6 +9,7 @@ import search/analysis {
   Defences, Depth, are_longest_defences, are_ranked, are_winning_moves, is_quickest_win,
 }
 import search/grades { Grade }
+import search/joins { Join, find_join }
 import search/plans { ForcedWin, game_at }
 import ./review { Review, Verdict, is_right_review }
 import ./solution
@@ -16,7 +17,13 @@ import ./solution
 pub fn open_game(position: Position) -> Text {
   proved require not position.is_over()
 
-  "{draw(position)}\nNobody has won yet.\n"
+  board = "{draw(position)}\nNobody has won yet.\n"
+  if find_join(position) is some(join) { board + joined(join) } else { board }
+}
+
+fn joined(join: Join) -> Text {
+  "{player_name(join.player)} is joined by bridges, and wins within "
+    + "{move_count(join.bridges.size)}: {solution.bridge_names(join.bridges)}\n"
 }
 
 pub fn victory(position: Position, found: Victory) -> Text {

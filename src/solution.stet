@@ -57,7 +57,11 @@ fn Writer.add_bridge_list(edit self) {
 
 fn ending(bridges: [Bridge]) -> Text {
   if bridges.is_empty() { return " connects" }
-  ", then fills {bridges.map(bridge => carrier_names(bridge)).join(" ")}"
+  ", then fills {bridge_names(bridges)}"
+}
+
+pub fn bridge_names(bridges: [Bridge]) -> Text {
+  bridges.map(bridge => carrier_names(bridge)).join(" ")
 }
 
 fn carrier_names(bridge: Bridge) -> Text {

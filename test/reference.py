@@ -22,6 +22,9 @@ AROUND = {
 EDGES = {"Black": (NAMES[:11], NAMES[110:]), "White": (NAMES[::11], NAMES[10::11])}
 OPPONENT = {"Black": "White", "White": "Black"}
 
+# What comes before the answer to an unfinished game.
+UNFINISHED = r"Nobody has won yet\.\n(?:\w+ is joined by bridges, .*\n)?"
+
 
 def route(player, own, theirs, limit):
     """Returns the empty cells of a route across the board that has at most `limit`, or None."""
@@ -103,7 +106,7 @@ def run(game, depth, *options, exit_code=0):
     command = [os.environ["PROGRAM"], "--depth", str(depth), *options]
     result = subprocess.run(command, input=game, capture_output=True, text=True)
     assert result.returncode == exit_code, (game, result.returncode, result.stderr)
-    return result.stdout.split("Nobody has won yet.\n")[1]
+    return re.split(UNFINISHED, result.stdout)[1]
 
 
 def cells_in(text):

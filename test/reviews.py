@@ -4,7 +4,7 @@ import os
 import re
 import subprocess
 
-from reference import GAMES, NAMES, OPPONENT, cells_in, empty_cells, holds, sides, wins
+from reference import GAMES, NAMES, OPPONENT, UNFINISHED, cells_in, empty_cells, holds, sides, wins
 
 UNDECIDED = "undecided"
 BEST_FIRST = [
@@ -20,7 +20,7 @@ def run(played, *options):
     result = subprocess.run(
         command, input=" ".join(played), capture_output=True, text=True, check=True, timeout=60
     )
-    return re.split(r"Nobody has won yet\.\n|Chain: .*\n", result.stdout)[1]
+    return re.split(rf"{UNFINISHED}|Chain: .*\n", result.stdout)[1]
 
 
 def write_review(played, depth, judge):
