@@ -4,12 +4,19 @@
 // follows it from one bridge to the next instead.
 pub module
 
+part proofs/joins
+
 import geometry/bitboard { Cells }
 import geometry/bridges { Bridge, End, fewest_bridges_across }
-import geometry/chains { chain_between }
-import geometry/grid { Player }
+import geometry/chains { chain_between, has_won, is_chain, is_winning_chain, leads_between }
+import geometry/crossing { only_one_player_connects }
+import geometry/grid { Cell, Player, cell_count, is_on_edge, touches }
 import geometry/positions { Position }
-import ./plans { are_safe_together }
+import ./attacks { has_no_repeats }
+import ./plans {
+  Game, are_apart, are_safe_together, bridges_leave_no_defence, carries, fillings_win,
+  more_stones_still_win, only_one_side_wins, pairing_wins,
+}
 
 // The player wins in as many moves as there are bridges.
 pub type Join {
@@ -17,9 +24,49 @@ pub type Join {
   pub readonly player: Player,
   pub readonly bridges: List<Bridge>,
 }
+  claim @bridges.size > 0 and is_chain_of_bridges(@bridges, game_of(@player, @position))
+
+  // The rule for bridges answers every defence, and it doesn't matter whose turn it is.
+  claim game_of(@player, @position).sequel_wins(:fill(@bridges), @bridges.size)
+  claim game_of(@player, @position).has_no_defence(@bridges.size)
+  claim game_of(@player, @position).can_win(@bridges.size)
+
+  // The other player is never also shown a win, at any depth.
+  claim every moves: Int { not game_of(@player.opponent, @position).can_win(moves) }
+
+spec fn game_of(attacker: Player, position: Position) -> Game {
+  Game { attacker, own: position.stones(attacker), theirs: position.stones(attacker.opponent) }
+}
+
+// The bridges are safe, share no carrier, and lead in this order from the first edge to the last.
+spec fn is_chain_of_bridges(bridges: [Bridge], game: Game) -> Bool {
+  are_apart(bridges)
+    and (every bridge in bridges {
+      game.is_safe(bridge) and bridge.joins_its_ends(game.own, game.attacker)
+    })
+    and leads_across(:edge(game.attacker.first_edge), bridges, game.own, game.attacker)
+}
+
+// Stones lead from `start` to the first bridge, from each bridge to the next, and then to the
+// player's last edge.
+spec fn leads_across(start: End, bridges: [Bridge], own: Cells, player: Player) -> Bool {
+  decreases bridges.size
+
+  if bridges.size == 0 { return is_walk(start, :edge(player.last_edge), own) }
+  (near, far) = ends_in_order(bridges[0], player)
+  is_walk(start, near, own) and leads_across(far, bridges[1..], own, player)
+}
+
+spec fn is_walk(start: End, goal: End, own: Cells) -> Bool {
+  start == goal
+    or any path: List<Cell> { leads_between(path, cells_of(start), cells_of(goal), own) }
+}
 
 // Returns a chain with the fewest bridges, for whichever player has one.
 pub fn find_join(position: Position) -> Join? {
+  proved require not position.is_over()
+  claim if result is some(join) { join.position == position }
+
   for player in Player.all {
     bridges =
       fewest_bridges_across(position.stones(player), position.empty_cells(), player) else continue
@@ -32,22 +79,28 @@ pub fn find_join(position: Position) -> Join? {
 
 // Returns none if the bridges don't pass the check.
 fn Join.checked(position: Position, player: Player, take bridges: List<Bridge>) -> Join? {
+  proved require not position.is_over()
+  claim if result is some(join) { join.position == position }
+
   own = position.stones(player)
   if not are_safe_together(bridges, position.empty_cells()) { return none }
   if not bridges.all(bridge => bridge.has_right_ends(own, player)) { return none }
   if not can_follow(:edge(player.first_edge), bridges, own, player) { return none }
+  proof chain_wins(position, player, bridges)
   Join { position, player, bridges }
 }
 
-// Returns true if stones lead from `start` to the first bridge, from each bridge to the next, and
-// then to the player's last edge.
 fn can_follow(start: End, bridges: [Bridge], own: Cells, player: Player) -> Bool {
+  claim result == leads_across(start, bridges, own, player)
+
   bridge = bridges.first() else return can_walk(start, :edge(player.last_edge), own)
   (near, far) = ends_in_order(bridge, player)
   can_walk(start, near, own) and can_follow(far, bridges[1..], own, player)
 }
 
 fn can_walk(start: End, goal: End, own: Cells) -> Bool {
+  claim result == is_walk(start, goal, own)
+
   start == goal or chain_between(cells_of(start).intersection(own), cells_of(goal), own) is not none
 }
 

@@ -49,7 +49,7 @@ proof fn survives(game: Game, empty: Cells, needed: Cells, defence: Cell, plan: 
   prove could_be(game.theirs.plus(defence), game.own, needed)
 }
 
-spec fn fillings_win(bridges: [Bridge], attacker: Player, own: Cells) -> Bool {
+internal spec fn fillings_win(bridges: [Bridge], attacker: Player, own: Cells) -> Bool {
   if bridges.size == 0 {
     return has_won(own, attacker) and not has_won(Cells.all().difference(own), attacker.opponent)
   }
@@ -59,7 +59,7 @@ spec fn fillings_win(bridges: [Bridge], attacker: Player, own: Cells) -> Bool {
 }
 
 // The attacker gets one carrier of every bridge, whatever order the defender attacks them in.
-proof fn pairing_wins(game: Game, bridges: [Bridge]) {
+internal proof fn pairing_wins(game: Game, bridges: [Bridge]) {
   require every cell: Cell { not (game.own.has(cell) and game.theirs.has(cell)) }
   require are_apart(bridges), every bridge in bridges { game.is_safe(bridge) }
   require fillings_win(bridges, game.attacker, game.own)
@@ -122,7 +122,7 @@ proof fn any_bridge_can_be_first(
   }
 }
 
-proof fn more_stones_still_win(fewer: Cells, more: Cells, player: Player) {
+internal proof fn more_stones_still_win(fewer: Cells, more: Cells, player: Player) {
   require every cell: Cell {
     if fewer.has(cell) { more.has(cell) }
   }
@@ -194,7 +194,7 @@ proof fn plan_is_a_win(game: Game, plan: Plan, moves: Int) {
   prove game.wins_by(plan.move, moves)
 }
 
-proof fn bridges_leave_no_defence(game: Game, bridges: [Bridge], moves: Int) {
+internal proof fn bridges_leave_no_defence(game: Game, bridges: [Bridge], moves: Int) {
   require game.bridges_win(bridges), bridges.size <= moves
   claim game.has_no_defence(moves)
   decreases bridges.size
