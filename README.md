@@ -1,5 +1,5 @@
 # hex
-Analyzes a position in 11 by 11 Hex. It says whether someone has won and shows the chain. If not, it looks for a forced win for the side to move, and prints the first move, a reply to each defence and the bridges that it relies on. It can also review a whole game, and go back to any move.
+Analyzes a position in 11 by 11 Hex. It says whether someone has won and shows the chain. If not, it says whether someone is already joined by bridges, looks for a forced win for the side to move, and prints the first move, a reply to each defence and the bridges that it relies on. It can also review a whole game, and go back to any move.
 
 Build it with `stet build -o hex`. It reads the file that you name, or standard input.
 
@@ -53,6 +53,21 @@ On 60 game-like positions, a search to depth 7 took at most 0.3 seconds, and to 
 
 On about 300 generated games of up to 70 moves, `--review` at depth 7 typically took under a second, and at most about 30. Each further move of depth takes several times as long, so depth 9 can take minutes.
 
+## Joined by bridges
+A player is joined by bridges when their stones lead from one of their edges to the other, by stones that touch and by bridges whose carriers are empty. A bridge from the second line to their own edge counts. Until the game is won, one more line says so:
+
+    $ echo f6 a1 g4 a2 h2 a3 e8 a4 d10 a5 | ./hex
+    ...
+    Nobody has won yet.
+    Black is joined by bridges, and wins within 6 moves: h1/i1 g3/h3 f5/g5 e7/f7 d9/e9 c11/d11
+    Black has no forced win within 3 moves.
+
+It shows a chain with the fewest bridges, in order from the top edge for Black and from the left for White. Filling each takes a move, however many there are, though there may be a quicker win. No two of them share a carrier, since one stone there would attack both, so a chain that needs such a pair doesn't count.
+
+The line is about either player, whoever is to move or has resigned. It's the same at every depth and with every option, and is about the position that's drawn: the final one for `--review`, and the earlier one for `--before`. Solutions, lists, puzzle verdicts and reviews go by the depth alone, which is why the last line above finds no win within 3.
+
+In a game, looking for the chain takes no noticeable time. The slowest diagram that was found, a maze of bridges that was built for the purpose, took 0.3 seconds.
+
 ## Reviewing a game
 `--review` prints the final position, and then the mistakes in the order that they were played.
 
@@ -93,7 +108,9 @@ The proofs begin once the text has been read as stones and moves, and end before
 
 **Checked on every run, by a check that's proved right:** each forced win, including each one behind `--puzzle`, `--moves` and `--defences`, and each win or loss in a review. A win that passes answers every legal defence, and connects before the opponent and within the moves that it states. It relies on a bridge only while both carriers are empty, and only if they join the two ends that it names. The replies that spell out a first move's bridges are proved to win as well. If a win ever failed the check, the program would stop rather than print it.
 
-From those two, it's proved that a puzzle passes exactly when nobody has won and one first move wins, and that a list of defences has just those that hold out longest. So are these, of a review:
+So is each chain of bridges that a player is said to be joined by. One that passes leads from edge to edge in the order that's listed, and its carriers are empty and unshared. On either turn, it wins against every legal defence within as many moves as it has bridges, and the other player has no forced win at any depth.
+
+From the proofs and the check of forced wins, it's proved that a puzzle passes exactly when nobody has won and one first move wins, and that a list of defences has just those that hold out longest. So are these, of a review:
 - Every grade is right, with the fewest moves, by the same rules as the other answers.
 - A stone is a mistake exactly when some empty cell had a better grade. A resignation is one exactly when nobody had won and the side to move had a forced win within the depth. A swap never is.
 - The best cells are all those with the best grade, and no others.
@@ -101,6 +118,7 @@ From those two, it's proved that a puzzle passes exactly when nobody has won and
 
 **Only tested:**
 - That the search never offers a false win, which would stop the program. Its zones and its way of finding bridges could be wrong in that way, but couldn't hide a win.
+- That a player who is joined by bridges is always found, that the chain has the fewest bridges, and that it always passes its check. The printed line is compared with an independent model's on 2,000 generated diagrams and a chain of 22 bridges, and across the options on about 80 game positions.
 - That the swap is never a defence, which the proofs' game leaves out. From each of the 121 openings, no chain can be finished within 9 moves.
 - Reading the text. Generated diagrams and move lists, in a mix of the styles above, are compared with the stones that they were written from, and ones with a bad row or word, or with numbered moves that are lost or out of order, have to be refused.
 - Putting the answers into words, and the exit codes. Printed solutions of every length from 1 to 9 are read back and checked against every defence, along with their lists of bridges. The printed lists and verdicts are compared with an independent player's, up to depth 4. That includes which first moves `--defences` gives the answers to. Printed reviews are compared with that player's up to depth 3, and one of 60 moves with what `--before` says of each position at depth 7.
@@ -111,6 +129,6 @@ From those two, it's proved that a puzzle passes exactly when nobody has won and
 |-|-|
 | src/geometry | Cells, 121-bit bitboards, flood fill and bridges |
 | src/notation | Move lists and diagrams, and the record of a game |
-| src/search | The search, the check of its plans, and the grades of stones. The rules of the game that the proofs go by are in plans.stet |
+| src/search | The search, the checks of its plans and of chains of bridges, and the grades of stones. The rules of the game that the proofs go by are in plans.stet |
 | src/search/proofs | The lemmas behind the search's claims |
 | src | The command, the review of a game, and their wording |
