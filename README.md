@@ -98,28 +98,32 @@ Black (X) joins the top and bottom, and moves first. White (O) joins the left an
 ## What's proved, and what isn't
 The proofs begin once the text has been read as stones and moves, and end before the answer is put into words. They cover every run that gives an answer, and don't show that a run will.
 
+Apart from the line about bridges, every answer goes by the depth. A win that takes longer counts as no win, so it doesn't spoil a puzzle or a defence, and missing it isn't a mistake.
+
 **Proved, for every position and depth:**
-- A player is found to have won exactly when one chain of their stones touches both of their edges. The chain that's returned is one, and none is shorter.
+- A player is found to have won exactly when one chain of their stones touches both of their edges. The chain that's shown is a shortest one.
 - Growing a chain reaches just the stones that are joined to it. It never steps off the board, wraps between rows or passes through an opponent's stone.
-- No forced win within the depth is missed, and none is quicker than the one that's found. That's judged by a game in which both sides may play on any empty cell, and covers all that the search skips or remembers.
-- No winning first move is left off the list, or given more moves than it needs. So a puzzle that's called sound has no second solution within the depth.
-- A move adds one stone for the side to move and passes the turn, and a swap mirrors the only stone and makes it White's. Each is accepted exactly when it's legal, and is recorded with the position that it was played in.
+- No forced win is missed, with both sides free to play on any empty cell. No first move wins faster than the one that's shown, though a later reply may not be the quickest.
+- No winning first move is left off the list, or given more moves than it needs. So a puzzle that's called sound has no second solution.
+- A move adds one stone for the side to move and passes the turn, and `swap` mirrors the only stone and makes it White's. Each is accepted exactly when it's legal, and is recorded with the position that it was played in.
 - No stone has two grades, so none is both a win and a loss.
 
-**Checked on every run, by a check that's proved right:** each forced win, including each one behind `--puzzle`, `--moves` and `--defences`, and each win or loss in a review. A win that passes answers every legal defence, and connects before the opponent and within the moves that it states. It relies on a bridge only while both carriers are empty, and only if they join the two ends that it names. The replies that spell out a first move's bridges are proved to win as well. If a win ever failed the check, the program would stop rather than print it.
+**Checked on every run, by a check that's proved right.** If one of these ever failed its check, the program would stop rather than print it.
+- Each forced win answers every legal defence, and connects before the opponent, within the moves that it states. It relies on a bridge only while both carriers are empty, and only if they join the two ends that it names. That goes for the wins behind `--puzzle`, `--moves`, `--defences` and `--review` too.
+- Each chain in a "joined by bridges" line leads from edge to edge in the order that's listed, and its carriers are empty and unshared. Whoever is to move, it wins against every legal defence within as many moves as it has bridges. The other player has no forced win at any depth.
 
-So is each chain of bridges that a player is said to be joined by. One that passes leads from edge to edge in the order that's listed, and its carriers are empty and unshared. On either turn, it wins against every legal defence within as many moves as it has bridges, and the other player has no forced win at any depth.
-
-From the proofs and the check of forced wins, it's proved that a puzzle passes exactly when nobody has won and one first move wins, and that a list of defences has just those that hold out longest. So are these, of a review:
-- Every grade is right, with the fewest moves, by the same rules as the other answers.
-- A stone is a mistake exactly when some empty cell had a better grade. A resignation is one exactly when nobody had won and the side to move had a forced win within the depth. A swap never is.
-- The best cells are all those with the best grade, and no others.
-- The last line has the player whom the last stone favors, if any, and the earliest stone from which they all do.
+**Proved, with the help of the check of forced wins:**
+- A puzzle passes exactly when nobody has won and just one first move wins.
+- A list of defences has all those that hold out longest, and no others.
+- In a review, every grade is right, with the fewest moves.
+- A stone is a mistake exactly when some empty cell had a better grade. A resignation is one exactly when nobody had won and the side to move had a forced win. A swap never is.
+- A mistake's best cells are all those with the best grade, and no others.
+- A review's last line names the player whom the last stone's grade favors, if any, and the earliest stone from which every grade does.
 
 **Only tested:**
-- That the search never offers a false win, which would stop the program. Its zones and its way of finding bridges could be wrong in that way, but couldn't hide a win.
+- That each win that the search finds passes its check, so that the program doesn't stop.
 - That a player who is joined by bridges is always found, that the chain has the fewest bridges, and that it always passes its check. The printed line is compared with an independent model's on 2,000 generated diagrams and a chain of 22 bridges, and across the options on about 80 game positions.
-- That the swap is never a defence, which the proofs' game leaves out. From each of the 121 openings, no chain can be finished within 9 moves.
+- That a swap could never stop a forced win. The proofs don't count it as a defence. From each of the 121 openings, no chain can be finished within 9 moves.
 - Reading the text. Generated diagrams and move lists, in a mix of the styles above, are compared with the stones that they were written from, and ones with a bad row or word, or with numbered moves that are lost or out of order, have to be refused.
 - Putting the answers into words, and the exit codes. Printed solutions of every length from 1 to 9 are read back and checked against every defence, along with their lists of bridges. The printed lists and verdicts are compared with an independent player's, up to depth 4. That includes which first moves `--defences` gives the answers to. Printed reviews are compared with that player's up to depth 3, and one of 60 moves with what `--before` says of each position at depth 7.
 - Acting on the options: the default depth, the refusals, and that `--before` answers as the shortened record would.
