@@ -26,7 +26,7 @@ who make bridges, save them and block.
     d8 f9 c7 b6 c10 d11 d5 i9 a11 h9 c9 e9 k5 k8 b5 c5 a6 g6 e3 a5 e6 i1 d6 e7 d7 h1 f1 f5 f4 h3
 
 It's rare. Of about 3,150 such games of up to 60 moves, run four at a time, half took 0.3 s or less,
-9 took over 30 s, and 3 of those took over a minute.
+8 took over 30 s, and 3 of those took over a minute.
 
 ### For the owner to decide
 These are all documented, but could mislead a user.
