@@ -535,3 +535,13 @@ test "bridges that share a carrier don't join a player" with scenarios {
         + "White has no forced win within 1 move."
   })
 }
+
+test "a short row is blamed on its own line, though its last stone touches its number"
+    with scenarios {
+  var rows = List.filled_by(11, at => "{at + 1}...........{at + 1}")
+  rows[1] = "2.........B2"
+  with_tool(() => {
+    expect run_command("", input: rows.join("\n"))
+      == refusal("line 2: a row needs 11 cells, but this one has 10")
+  })
+}
