@@ -102,22 +102,27 @@ fn random_marks(edit rng: random.Rng) -> Marks {
   marks
 }
 
+fn write_mark(mark: Player?, edit rng: random.Rng) -> Text {
+  match mark {
+    some(:black) => one_of(edit rng, ["X", "x", "B", "b"])
+    some(:white) => one_of(edit rng, ["O", "o", "W", "w"])
+    none => "."
+  }
+}
+
 // Each row has its own mix of the styles that README.md allows.
+fn write_row(number: Int, cells: [Text], edit rng: random.Rng) -> Text {
+  var words: List<Text> = [one_of(edit rng, ["", "{number}"])]
+  words.extend(cells)
+  words.push(one_of(edit rng, ["", "{number}"]))
+  words.join(one_of(edit rng, ["", " ", "\t"]))
+}
+
 fn write_rows(marks: Marks, edit rng: random.Rng) -> List<Text> {
   var rows = List<Text>()
   for row in 0..11 {
-    number = "{row + 1}"
-    var words: List<Text> = [one_of(edit rng, ["", number])]
-    for mark in marks[11 * row..11 * row + 11] {
-      words.push(match mark {
-        some(:black) => one_of(edit rng, ["X", "x", "B", "b"])
-        some(:white) => one_of(edit rng, ["O", "o", "W", "w"])
-        none => "."
-      })
-    }
-
-    words.push(one_of(edit rng, ["", number]))
-    rows.push(words.join(one_of(edit rng, ["", " ", "\t"])))
+    cells = marks[11 * row..11 * row + 11].map(mark => write_mark(mark, edit rng))
+    rows.push(write_row(row + 1, cells, edit rng))
   }
 
   rows
@@ -142,6 +147,64 @@ test "a diagram is refused if a row is lost, repeated or the wrong length" (seed
   }
 
   expect read_position(rows.join("\n")) fails :at_line(_, _)
+}
+
+fn random_cells(count: Size, edit rng: random.Rng) -> List<Text> {
+  List.filled_by(count, _ => write_mark(Player.all.get(rng.below(3)), edit rng))
+}
+
+// Returns a diagram that has this row at `at`, and on line `at + 2`. Moves may follow it.
+fn diagram_around(row: Str, at: Size, edit rng: random.Rng) -> Text {
+  var rows = write_rows(random_marks(edit rng), edit rng)
+  rows[at] = row
+  above = one_of(edit rng, ["", "a b c d e f g h i j k", "White to move"])
+  below = one_of(edit rng, ["", "f6", "b2", "1. b2", "1.\nb2"])
+  "{above}\n{rows.join("\n")}\n{below}"
+}
+
+test "a row of any wrong length is refused for that, on its own line" (seed: u32) {
+  var rng = random.new(seed)
+  for at in 0..11 {
+    for size in 1..=14 {
+      if size == 11 { continue }
+      row = write_row(at + 1, random_cells(size, edit rng), edit rng)
+      expect read_position(diagram_around(row, at, edit rng)) fails Unreadable.at_line(
+        at + 2,
+        :wrong_row_length(size),
+      )
+    }
+  }
+}
+
+test "a row with a wrong mark is refused on its own line" (seed: u32) {
+  var rng = random.new(seed)
+  for at in 0..11 {
+    var cells = random_cells(11, edit rng)
+    cells[1 + rng.below(9)] = one_of(edit rng, ["0", "?", "c", "●"])
+    text = diagram_around(write_row(at + 1, cells, edit rng), at, edit rng)
+    var blamed: Int? = none
+    _ = read_position(text) catch :at_line(line, _) {
+      blamed = line
+      Position.opening()
+    }
+
+    expect blamed == at + 2
+  }
+}
+
+test "moves that could be a very short row are still read as moves" {
+  moves = each("b1\nb2", "1. b1\n2. b2", "1.\nb1\n2.\nb2", "1.B1\n2.B2")
+  expect read_position(each("", diagram_with(["..........."])) + moves) == read_position("b1 b2")
+  expect read_position("...........\n".repeat(10) + moves) fails :at_line(10, :too_few_rows(10))
+}
+
+test "a mistyped move isn't taken for a row" {
+  word = each("x1", "b12", "1..b2")
+  expect read_position(word) fails Unreadable.at_line(1, :not_a_move(word))
+  expect read_position(diagram_with(["..........."]) + word) fails Unreadable.at_line(
+    12,
+    :not_a_move(word),
+  )
 }
 
 // Nobody can win in the first 20 moves.
