@@ -20,7 +20,8 @@ The owner has settled seven earlier questions, which are listed at the end.
 4. A bridge counts as safe only while both of its carrier cells are empty.
 5. No win within the depth is missed, so a puzzle that's called sound has no second solution, and
    the lists of winning moves and of longest defences are complete.
-6. The position that's analyzed is the one that I pasted. What can't be read is refused.
+6. The position that's analyzed is the one that I pasted. What can't be read is refused, and the
+   refusal names the line that's at fault.
 7. A review calls a stone a mistake exactly when another empty cell had a better grade. Every grade
    that I'm shown is right, and no best cell is left out.
 8. Every win or loss that a review reports answers every legal defence, and agrees with what
@@ -46,6 +47,8 @@ The owner has settled seven earlier questions, which are listed at the end.
   either moves or pairs all the way through, and the swap counts as a move. A loss that still fits
   isn't noticed: `1. f6 e7 3. g5` is read as three moves, though it could have lost its second pair.
 - A diagram may have any number of stones of each color, but a row number has to be the right one.
+- Where a diagram still lacks a row, a line that could be either that row or a move, as `2.B2` could
+  for row 2, is refused as a row that's too short.
 - `--review` grades a stone `wins in N`, `undecided` or `loses in N`, best first, with the fewest
   moves for N. A quicker win is better, and so is a slower loss. Mistakes don't change the exit code.
 - A review's last line goes by the stones alone, so it can name a player who then resigned.

@@ -61,10 +61,19 @@ fn Diagram.add_row(edit self, line: Str) {
   @row_count += 1
 }
 
-// Returns true if the line has a mark for each column, and nothing else but row numbers.
-internal fn is_whole_row(line: Str) -> Bool {
+// A move and its number can pass for a few marks, even if it's mistyped as "1....b2".
+const most_marks_in_a_move = 5
+
+// Returns true if the line has only marks and row numbers, and too many marks to be a move.
+internal fn is_surely_a_row(line: Str) -> Bool {
   (marks, _) = split_labels(line)
-  marks.size == side and marks.chars.all(mark => is_mark(mark))
+  marks.size > most_marks_in_a_move and marks.chars.all(mark => is_mark(mark))
+}
+
+// Returns true if the line has only marks, however few, and no number but this one.
+internal fn could_be_row(line: Str, number: Int) -> Bool {
+  (marks, labels) = split_labels(line)
+  marks.chars.all(mark => is_mark(mark)) and labels.all(label => label.to_int() == number)
 }
 
 fn is_mark(mark: Char) -> Bool { "xbow.".contains("{mark.lower_ascii()}") }

@@ -26,6 +26,16 @@ internal fn looks_like_moves(line: Str) -> Bool {
   line.split_in(separators).any(word => parse_move(split_move_number(word).1) is not none)
 }
 
+// Returns true if the line's first word, apart from any numbers, is a move.
+internal fn begins_with_a_move(line: Str) -> Bool {
+  for word in line.split_in(separators) {
+    (_, name) = split_move_number(word)
+    if not name.is_empty() { return parse_move(name) is not none }
+  }
+
+  false
+}
+
 // Returns true if the line has nothing but move numbers and separators.
 internal fn is_only_numbering(line: Str) -> Bool {
   line.split_in(separators).all(word => split_move_number(word).1.is_empty())

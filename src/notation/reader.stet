@@ -1,8 +1,9 @@
 // Reads a pasted position, which is a diagram, a move list, or a diagram and then a move list.
 pub module
 
-import ./diagram { Diagram, is_whole_row }
-import ./move_list { Game, is_only_numbering, looks_like_moves }
+import geometry/grid { side }
+import ./diagram { Diagram, could_be_row, is_surely_a_row }
+import ./move_list { Game, begins_with_a_move, is_only_numbering, looks_like_moves }
 import ./problems { Problem }
 import ./record { Record }
 
@@ -33,13 +34,29 @@ pub fn read_record(text: Str) -> Record fails Unreadable {
 
 // Returns how many lines come before the move list.
 fn diagram_size(lines: [Line]) -> Int {
-  // A row that ends in a stone and its number, as in "..B3", looks like a move too.
-  var size = lines.find_where(line => looks_like_moves(line.text) and not is_whole_row(line.text))
-    else return lines.size
+  var size = 0, row_count = 0
+  for at, line in lines {
+    // A row that ends in a stone and its number, as in "..B3", looks like a move too. So where a
+    // row is due, a doubtful line is taken for one.
+    is_row_due = if row_count == 0 {
+      lines.get(at + 1) is some(next) and is_surely_a_row(next.text)
+    } else {
+      row_count < side
+    }
 
-  // The first move's number may be on a line above it.
-  while size > 0 and is_only_numbering(lines[size - 1].text) { size -= 1 }
-  size
+    is_moves = if is_row_due { begins_with_a_move(line.text) } else { looks_like_moves(line.text) }
+    if is_surely_a_row(line.text) or (is_row_due and could_be_row(line.text, row_count + 1)) {
+      row_count += 1
+    } else if is_only_numbering(line.text) {
+      continue  // The first move's number may be on a line above it.
+    } else if is_moves {
+      return size
+    }
+
+    size = at + 1
+  }
+
+  lines.size
 }
 
 fn starting_game(diagram_lines: [Line]) -> Game {
