@@ -545,3 +545,44 @@ test "a short row is blamed on its own line, though its last stone touches its n
       == refusal("line 2: a row needs 11 cells, but this one has 10")
   })
 }
+
+test "a diagram that leans the other way is refused" with scenarios {
+  // This looks like a solid chain, but none of its stones would touch.
+  diagram = """
+              X . . . . . . . . . .
+             . X . . . . . . . . .
+            . . X . . . . . . . .
+           . . . X . . . . . . .
+          . . . . X . . . . . .
+         . . . . . X . . . . .
+        . . . . . . X . . . .
+       . . . . . . . X . . .
+      . . . . . . . . X . .
+     . . . . . . . . . X .
+    . . . . . . . . . . X
+    """
+  with_tool(() => {
+    expect run_command("", input: diagram) == refusal(
+      "line 2: the diagram leans the wrong way: b1 has to touch a2, so lower rows go to the right"
+    )
+  })
+}
+
+test "a diagram whose rows zigzag is read as usual" with scenarios {
+  diagram = """
+     . . . . . . . . . . .
+    . . . . . . . . . . .
+     . . . . . . . . . . .
+    . . . . . . X . . . .
+     . . . . . . . . . . .
+    . . . . . X . . . . .
+     . . . . O . . . . . .
+    . . O . . . . . . . .
+     . . . . . . . . . . .
+    . . . . . . . . . . .
+     . . . . . . . . . . .
+    """
+  with_tool(() => {
+    expect run_command("", input: diagram) == run_command("", input: "g4 e7 f6 c8")
+  })
+}
