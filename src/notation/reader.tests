@@ -149,6 +149,42 @@ test "a diagram is refused if a row is lost, repeated or the wrong length" (seed
   expect read_position(rows.join("\n")) fails :at_line(_, _)
 }
 
+// Returns a row whose first cell has this many characters before it, which may include its number.
+fn indented_row(number: Int, indent: Int, cells: [Text], edit rng: random.Rng) -> Text {
+  var margin = List.filled_by(indent - 2, _ => one_of(edit rng, [" ", "\t", "\u{a0}"]))
+  margin.insert(rng.below(margin.size + 1), one_of(edit rng, ["", "{number}"]).pad_start(2))
+  margin.join("") + cells.join(one_of(edit rng, ["", " "]))
+}
+
+test "a diagram is refused exactly if six or more rows begin left of the row above" (seed: u32) {
+  var rng = random.new(seed), steps = List<Int>()
+  left_steps = each(0..=10)
+  for at in 0..10 {
+    steps.push(if at < left_steps { -1 - rng.below(2) } else { rng.below(4) })
+  }
+
+  rng.shuffle(edit steps)
+
+  marks = random_marks(edit rng)
+  var lines: List<Text> = ["{" ".repeat(rng.below(40))}a b c d e f g h i j k"]
+  for row in 0..11 {
+    cells = marks[11 * row..11 * row + 11].map(mark => write_mark(mark, edit rng))
+    lines.push(indented_row(row + 1, 22 + steps[..row].sum(), cells, edit rng))
+  }
+
+  text = "{lines.join("\n")}\nBlack to move"
+  if steps.find_where(step => step < 0) is some(first) and left_steps >= 6 {
+    expect blamed_line(text) == first + 3
+  } else {
+    expect marks_of(read_position(text)) == marks
+  }
+}
+
+fn blamed_line(text: Str) -> Int? {
+  _ = read_position(text) catch :at_line(number, _) { return number }
+  none
+}
+
 fn random_cells(count: Size, edit rng: random.Rng) -> List<Text> {
   List.filled_by(count, _ => write_mark(Player.all.get(rng.below(3)), edit rng))
 }
@@ -181,14 +217,8 @@ test "a row with a wrong mark is refused on its own line" (seed: u32) {
   for at in 0..11 {
     var cells = random_cells(11, edit rng)
     cells[1 + rng.below(9)] = one_of(edit rng, ["0", "?", "c", "●"])
-    text = diagram_around(write_row(at + 1, cells, edit rng), at, edit rng)
-    var blamed: Int? = none
-    _ = read_position(text) catch :at_line(line, _) {
-      blamed = line
-      Position.opening()
-    }
-
-    expect blamed == at + 2
+    row = write_row(at + 1, cells, edit rng)
+    expect blamed_line(diagram_around(row, at, edit rng)) == at + 2
   }
 }
 
