@@ -47,6 +47,8 @@ The owner has settled seven earlier questions, which are listed at the end.
   either moves or pairs all the way through, and the swap counts as a move. A loss that still fits
   isn't noticed: `1. f6 e7 3. g5` is read as three moves, though it could have lost its second pair.
 - A diagram may have any number of stones of each color, but a row number has to be the right one.
+- A diagram that leans the wrong way is refused at the first row that steps left. A fault in a row, or
+  a missing row, is reported ahead of that.
 - Where a diagram still lacks a row, a line that could be either that row or a move, as `2.B2` could
   for row 2, is refused as a row that's too short.
 - `--review` grades a stone `wins in N`, `undecided` or `loses in N`, best first, with the fewest

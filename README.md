@@ -93,7 +93,9 @@ Finished games are reviewed too. After a diagram, only the moves that follow it 
 ## Writing a position
 Black (X) joins the top and bottom, and moves first. White (O) joins the left and right. `#` starts a comment.
 - **A move list** has cells from a1 to k11, between spaces, commas or line breaks, with or without numbers such as `1.`. Numbers may count moves or pairs of moves, and a list that doesn't fit them is refused. The second move may be `swap` (or `swap-pieces`), or `swap-sides`. The last may be `resign`.
-- **A diagram** has 11 rows of `.`, `X` or `B`, and `O` or `W`, in either case. Spaces, column letters and row numbers are optional. However it's indented, it's read as leaning the way that the one above does, so b1 touches a2. Add the line `Black to move` or `White to move`, or else the side with fewer stones moves, and Black if they're level, which is the wrong guess after a `swap`. Moves may follow it.
+- **A diagram** has 11 rows of `.`, `X` or `B`, and `O` or `W`, in either case. Spaces, column letters and row numbers are optional. Add the line `Black to move` or `White to move`, or else the side with fewer stones moves, and Black if they're level, which is the wrong guess after a `swap`. Moves may follow it.
+
+A diagram is read as leaning the way that the one above does, so b1 touches a2. It's refused as leaning the wrong way if six or more rows have their first cell further left than the row above's, counting a tab as one character. Any other is read as usual, so there's no warning if it was meant to lean left but has lost its indents, or steps left on only every other row.
 
 ## What's proved, and what isn't
 The proofs begin once the text has been read as stones and moves, and end before the answer is put into words. They cover every run that gives an answer, and don't show that a run will.

@@ -12,8 +12,12 @@ import geometry/grid { Cell, Coordinate, Player, cell_at, side }
 import geometry/positions { Position }
 import ./names { player_name }
 import ./problems { Problem }
+import ./reader { Line }
 
 const column_header = "a b c d e f g h i j k"
+
+// A diagram whose rows zigzag has this many that step to the left.
+const most_left_steps = 5
 
 // The lines of a diagram that have been read so far.
 internal type Diagram {
@@ -21,12 +25,16 @@ internal type Diagram {
   white: Cells = Cells.empty(),
   row_count: Int = 0,
   to_move: Player? = none,
+  // How many characters come before the latest row's first cell.
+  margin: Int = 0,
+  // The line numbers of the rows whose first cell is further left than the row above's.
+  left_steps: List<Int> = [],
 }
 
 internal fn Diagram.new() -> Diagram { Diagram {} }
 
-internal fn Diagram.add_line(edit self, line: Str) {
-  squeezed = squeeze(line)
+internal fn Diagram.add_line(edit self, line: Line) {
+  squeezed = squeeze(line.text)
   if squeezed == squeeze(column_header) { return }
   player = parse_turn(squeezed) else return @add_row(line)
   if @to_move is not none { fail Problem.second_turn_line }
@@ -40,8 +48,14 @@ internal fn Diagram.position(self) -> Position {
   Position(@black, @white, @to_move else (if has_black_more { :white } else { :black }))
 }
 
-fn Diagram.add_row(edit self, line: Str) {
-  (marks, labels) = split_labels(line)
+// If most rows step to the left, the diagram shows other cells touching than the ones that do. Then
+// this returns the line number of the first such row.
+internal fn Diagram.start_of_wrong_lean(self) -> Int? {
+  if @left_steps.size > most_left_steps { @left_steps.first() } else { none }
+}
+
+fn Diagram.add_row(edit self, line: Line) {
+  (marks, labels) = split_labels(line.text)
   if marks.chars.first_where(mark => not is_mark(mark)) is some(mark) {
     fail Problem.unknown_mark(mark)
   }
@@ -58,6 +72,10 @@ fn Diagram.add_row(edit self, line: Str) {
     }
   }
 
+  from_first_cell = line.text[line.text.skip(0, digits)..].trim_start()
+  margin = line.indent + line.text.size - from_first_cell.size
+  if margin < @margin { @left_steps.push(line.number) }
+  @margin = margin
   @row_count += 1
 }
 

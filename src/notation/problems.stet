@@ -16,6 +16,7 @@ pub type Problem =
   | wrong_row_number(expected: Int)
   | too_few_rows(Int)
   | too_many_rows
+  | wrong_lean
   | second_turn_line
 
 pub fn Problem.message(self) -> Text {
@@ -32,6 +33,8 @@ pub fn Problem.message(self) -> Text {
     :wrong_row_number(expected) => "this is row {expected}, but it has another number"
     :too_few_rows(rows) => "a diagram needs 11 rows, but this one has {rows}"
     :too_many_rows => "the diagram has more than 11 rows"
+    :wrong_lean =>
+      "the diagram leans the wrong way: b1 has to touch a2, so lower rows go to the right"
     :second_turn_line => "the diagram has already said who is to move"
   }
 }

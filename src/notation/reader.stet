@@ -16,7 +16,8 @@ pub fn Unreadable.message(self) -> Text {
   }
 }
 
-data Line { number: Int, text: Str }
+// `indent` counts the characters that were trimmed from the start of the text.
+internal data Line { number: Int, indent: Int, text: Str }
 
 pub fn read_record(text: Str) -> Record fails Unreadable {
   plain = with_plain_spacing(text)
@@ -63,10 +64,11 @@ fn starting_game(diagram_lines: [Line]) -> Game {
   last = diagram_lines.last() else return Game.from_opening()
   var diagram = Diagram()
   for line in diagram_lines {
-    diagram.add_line(line.text) catch problem { fail Unreadable.at_line(line.number, problem) }
+    diagram.add_line(line) catch problem { fail Unreadable.at_line(line.number, problem) }
   }
 
   position = diagram.position() catch problem { fail Unreadable.at_line(last.number, problem) }
+  if diagram.start_of_wrong_lean() is some(number) { fail Unreadable.at_line(number, :wrong_lean) }
   Game.from_diagram(position)
 }
 
@@ -86,7 +88,9 @@ fn meaningful_lines(text: Str) -> List<Line> {
   var lines = List<Line>()
   for index, line in text.trim_prefix("\u{feff}").lines() {
     (content, _) = line.cut('#')
-    if not content.is_blank() { lines.push(Line { number: index + 1, text: content.trim() }) }
+    if content.is_blank() { continue }
+    indent = content.size - content.trim_start().size
+    lines.push(Line { number: index + 1, indent, text: content.trim() })
   }
 
   lines

@@ -122,7 +122,10 @@ fn write_rows(marks: Marks, edit rng: random.Rng) -> List<Text> {
   var rows = List<Text>()
   for row in 0..11 {
     cells = marks[11 * row..11 * row + 11].map(mark => write_mark(mark, edit rng))
-    rows.push(write_row(row + 1, cells, edit rng))
+
+    // The styles start a row's cells in different places. The last five rows always step to the
+    // right, so that the diagram can't lean left by chance.
+    rows.push("    ".repeat(max(row - 5, 0)) + write_row(row + 1, cells, edit rng))
   }
 
   rows
