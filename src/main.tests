@@ -586,3 +586,24 @@ test "a diagram whose rows zigzag is read as usual" with scenarios {
     expect run_command("", input: diagram) == run_command("", input: "g4 e7 f6 c8")
   })
 }
+
+test "after a diagram with White to move, the first pair may have only White's move"
+    with scenarios {
+  diagram = "...........\n..X........" + "\n...........".repeat(9) + "\nWhite to move\n"
+  with_tool(() => {
+    expect run_command("", input: diagram + "1. f6 2. e7 g5 3. h4")
+      == run_command("", input: "c2 f6 e7 g5 h4")
+    expect run_command("--before 4 -d 3", input: diagram + "7... f6 8. e7 8... g5\n9. h4 9. ... i3")
+      == run_command("", input: "c2 f6 e7 g5")
+    expect run_command("", input: diagram + "1... f6") == run_command("", input: "c2 f6")
+    expect run_command("", input: "1. f6 1... g7") == run_command("", input: "f6 g7")
+  })
+}
+
+test "a record can't open with a pair's second move if Black is to move" with scenarios {
+  with_tool(() => {
+    (diagram, _) = run_command("", input: "c2 f6").stdout.cut_text("\n\n")
+    expect run_command("", input: "{diagram}\n2... e7 3. g5")
+      == refusal("line 14: \"2...\" can only stand before the second move of pair 2")
+  })
+}
