@@ -330,6 +330,64 @@ test "numbers may count moves or pairs, and start anywhere after a diagram" (see
   expect read_position(diagram + entries.join("\n")) == read_position(moves.join(" "))
 }
 
+// Returns the number that each way of counting gives the first four moves, written out in full.
+// `after` is the side to move in the diagram, if there is one.
+fn right_numberings(after: Player?) -> List<List<Text>> {
+  var numberings = List<List<Text>>()
+  for n in -3..=3 {
+    if after is none and n != 1 { continue }
+    numberings.push(["{n}.", "{n + 1}.", "{n + 2}.", "{n + 3}."])
+    numberings.push(["{n}.", "{n}...", "{n + 1}.", "{n + 1}..."])
+
+    // A first pair that has only one move can be numbered if that move is White's.
+    rest: List<Text> = ["{n + 1}.", "{n + 1}...", "{n + 2}."]
+    if after == :black { numberings.push([""] + rest) }
+    if after == :white { numberings += [["{n}."] + rest, ["{n}..."] + rest] }
+  }
+
+  numberings
+}
+
+fn write_number(number: Str, edit rng: random.Rng) -> Text {
+  digits = number.strip_suffix("...") else return number + one_of(edit rng, ["", " ", "\n"])
+  digits + one_of(edit rng, ["...", ". ...", ".\n..."]) + one_of(edit rng, ["", " ", "\n"])
+}
+
+test "a record is read exactly when its numbers all come from one way of counting" {
+  after = each(none, Player.black, Player.white)
+  diagram = after.map(player => "{diagram_with(["..X........"])}{player.name} to move\n") else ""
+  moves = ["b2", "e7", "g5", "h4"]
+  position = read_position(diagram + moves.join(" "))
+  numberings = right_numberings(after)
+  choices = ["", "1.", "1...", "2.", "2...", "3.", "3..."]
+  var rng = random.new(1)
+  for choice in 0..choices.size.pow(moves.size) {
+    var text = copy diagram, fitting = copy numberings
+    for at, move in moves {
+      number = choices[choice / choices.size.pow(at) % choices.size]
+      text.add("{write_number(number, edit rng)}{move} ")
+      fitting.retain(numbering => number.is_empty() or numbering[at] == number)
+    }
+
+    if fitting.is_empty() {
+      expect blamed_line(text) is some(line) and line > diagram.count("\n")
+    } else {
+      expect read_position(text) == position
+    }
+  }
+}
+
+test "a wrong number is blamed on its own line" {
+  expect blamed_line(each("f6\n3.\ne7", "f6\n2...\ne7", "f6\n2.\n...\ne7", "f6\n1...\n\n#")) == 2
+  expect blamed_line("f6\n1.\n...l1") == 3
+}
+
+test "dots are refused unless they follow a number, and come before a move" {
+  dots = each("...", "1..", "1....", "1 ...", "1. ..", "1... ...", "1. ... ...")
+  expect read_position("f6 {dots} e7") fails :at_line(1, _)
+  expect read_position(each("f6 1...", "f6 1. ...")) fails :at_line(1, _)
+}
+
 test "a numbered game is refused if any of its entries are lost or moved" (seed: u32) {
   var rng = random.new(seed), moves = List<Text>()
   for cell in random_moves(edit rng) { moves.push(write_move(cell, edit rng)) }
