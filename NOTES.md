@@ -43,9 +43,10 @@ The owner has settled seven earlier questions, which are listed at the end.
 - `--puzzle`, `--moves` and `--defences` may be combined, and are printed in place of the solution.
 - Empty input is refused, and so is a move after a win or a resignation. A resignation doesn't count
   as a win.
-- Move numbers start at 1, or anywhere after a diagram, and any of them may be left out. They count
-  either moves or pairs all the way through, and the swap counts as a move. A loss that still fits
-  isn't noticed: `1. f6 e7 3. g5` is read as three moves, though it could have lost its second pair.
+- The swap counts as a move in a record's numbers. A record may end with a spare `N.`, but not with
+  `N...`, which needs its move. A line break may come between the `N.` and the dots of `N. ...`.
+- After a diagram with Black to move, pairs may start with White's move only if Black's first move
+  has no number.
 - A diagram may have any number of stones of each color, but a row number has to be the right one.
 - A diagram that leans the wrong way is refused at the first row that steps left. A fault in a row, or
   a missing row, is reported ahead of that.

@@ -92,8 +92,12 @@ Finished games are reviewed too. After a diagram, only the moves that follow it 
 
 ## Writing a position
 Black (X) joins the top and bottom, and moves first. White (O) joins the left and right. `#` starts a comment.
-- **A move list** has cells from a1 to k11, between spaces, commas or line breaks, with or without numbers such as `1.`. Numbers may count moves or pairs of moves, and a list that doesn't fit them is refused. The second move may be `swap` (or `swap-pieces`), or `swap-sides`. The last may be `resign`.
+- **A move list** has cells from a1 to k11, between spaces, commas or line breaks, with or without numbers such as `1.`. The second move may be `swap` (or `swap-pieces`), or `swap-sides`. The last may be `resign`.
 - **A diagram** has 11 rows of `.`, `X` or `B`, and `O` or `W`, in either case. Spaces, column letters and row numbers are optional. Add the line `Black to move` or `White to move`, or else the side with fewer stones moves, and Black if they're level, which is the wrong guess after a `swap`. Moves may follow it.
+
+Move numbers may count moves or pairs, and any of them may be left out. They start at 1, or anywhere after a diagram. After a diagram with White to move, pairs may start with White's move, or the first pair may have only White's move, as in `1. f6 2. e7 g5`. In a record that counts pairs, `N...` or `N. ...` may stand before the second move of pair N, and nowhere else, so it can open a record only after a diagram with White to move.
+
+A record is refused unless all of its numbers fit one way of counting, but a loss that still fits one goes unnoticed. `1. f6 e7 3. g5` is read as three moves, though it may have lost its second pair. After a diagram, a record that has lost its first move can be read with the colors of the rest exchanged.
 
 A diagram is read as leaning the way that the one above does, so b1 touches a2. It's refused as leaning the wrong way if six or more rows have their first cell further left than the row above's, counting a tab as one character. Any other is read as usual, so there's no warning if it was meant to lean left but has lost its indents, or steps left on only every other row.
 

@@ -4,6 +4,7 @@ import geometry/positions { Position }
 import ./names { parse_cell }
 import ./numbering { Numbering }
 import ./problems { Problem }
+import ./reader { Line, Unreadable }
 import ./record { Move, Turn }
 
 // A game that's being replayed from its record.
@@ -15,50 +16,63 @@ internal type Game {
   has_resigned: Bool = false,
 }
 
+// A word such as "12.f6", "12...f6", "12." or "f6", in its parts. The name may be empty.
+internal data Word { line: Int, text: Str, number: Int?, has_dots: Bool, name: Str }
+
 const separators = ascii_set(" \t,;")
 
 // Tells a line of moves, even a mistyped one, from a line of a diagram.
-internal fn looks_like_moves(line: Str) -> Bool {
-  for at in 1..line.size {
-    if line[at - 1].is_letter() and line[at].is_digit() { return true }
+internal fn looks_like_moves(line: Line) -> Bool {
+  for at in 1..line.text.size {
+    if line.text[at - 1].is_letter() and line.text[at].is_digit() { return true }
   }
 
-  line.split_in(separators).any(word => parse_move(split_move_number(word).1) is not none)
+  split_words([line]).any(word => parse_move(word.name) is not none)
 }
 
 // Returns true if the line's first word, apart from any numbers, is a move.
-internal fn begins_with_a_move(line: Str) -> Bool {
-  for word in line.split_in(separators) {
-    (_, name) = split_move_number(word)
-    if not name.is_empty() { return parse_move(name) is not none }
-  }
-
-  false
+internal fn begins_with_a_move(line: Line) -> Bool {
+  words = split_words([line])
+  first = words.first_where(word => not word.name.is_empty()) else return false
+  parse_move(first.name) is not none
 }
 
 // Returns true if the line has nothing but move numbers and separators.
-internal fn is_only_numbering(line: Str) -> Bool {
-  line.split_in(separators).all(word => split_move_number(word).1.is_empty())
+internal fn is_only_numbering(line: Line) -> Bool {
+  split_words([line]).all(word => word.name.is_empty())
 }
 
 internal fn Game.from_opening() -> Game {
-  Game { position: Position.opening(), numbering: Numbering(1) }
+  Game { position: Position.opening(), numbering: Numbering.from_opening() }
 }
 
-// A diagram may be from any point in a game, so the numbers after it may start anywhere.
 internal fn Game.from_diagram(position: Position) -> Game {
-  Game { position, numbering: Numbering(none) }
+  Game { position, numbering: Numbering.from_diagram(position.to_move) }
 }
 
-// Plays each move on a line of a move list.
-internal fn Game.play_line(edit self, line: Str) {
-  for word in line.split_in(separators) {
-    (number, name) = split_move_number(word)
-    if number is some(stated) { @numbering.add_number(stated) }
-    if name.is_empty() { continue }
-    @play(parse_move(name) else fail Problem.not_a_move(word))
-    @numbering.add_move()
+// Plays each move of a move list.
+internal fn Game.play_lines(edit self, lines: [Line]) {
+  words = split_words(lines)
+  for word in words {
+    @play_word(word) catch problem { fail Unreadable.at_line(word.line, problem) }
   }
+
+  last = words.last_where(word => word.number is not none or not word.name.is_empty()) else return
+  if last.has_dots and last.name.is_empty() and last.number is some(number) {
+    fail Unreadable.at_line(last.line, :misplaced_dots(number))
+  }
+}
+
+fn Game.play_word(edit self, word: Word) {
+  if word.number is some(number) {
+    @numbering.add_number(number, word.has_dots)
+  } else if word.has_dots {
+    fail Problem.not_a_move(word.text)
+  }
+
+  if word.name.is_empty() { return }
+  @play(parse_move(word.name) else fail Problem.not_a_move(word.text))
+  @numbering.add_move()
 }
 
 // Nothing may follow a resignation, and only a resignation may follow a win.
@@ -111,11 +125,41 @@ fn Game.play(edit self, move: Move) {
   @turns.push(Turn(before, move))
 }
 
-// Splits the 12 from "12.f6", or from "12." alone.
-fn split_move_number(word: Str) -> (Int?, Str) {
-  (digits, some(rest)) = word.cut('.') else return (none, word)
-  number = digits.parse_digits(10) else return (none, word)
-  (number, rest)
+fn split_words(lines: [Line]) -> List<Word> {
+  var words = List<Word>()
+  for line in lines {
+    for text in line.text.split_in(separators) {
+      if text.is_empty() { continue }
+      var word = parse_word(text, line.number)
+
+      // The dots of "12. ..." belong to the number, even across a line break.
+      if word.has_dots and word.number is none and edit words.last() is some(previous) {
+        if previous.number is not none and not previous.has_dots and previous.name.is_empty() {
+          (previous.has_dots, word.has_dots) = (true, false)
+        }
+      }
+
+      words.push(word)
+    }
+  }
+
+  words
+}
+
+fn parse_word(text: Str, line: Int) -> Word {
+  (digits, after_dot) = text.cut('.')
+  number: Int? = digits.parse_digits(10)
+  if after_dot is some(rest) and (number is not none or digits.is_empty()) {
+    if rest.strip_prefix("..") is some(name) {
+      return Word { line, text, number, has_dots: true, name }
+    }
+
+    if number is not none {
+      return Word { line, text, number, has_dots: false, name: rest }
+    }
+  }
+
+  Word { line, text, number: none, has_dots: false, name: text }
 }
 
 fn parse_move(word: Str) -> Move? {

@@ -3,7 +3,10 @@ import ./names { cell_names }
 // Returns Black's stones, White's stones and the side to move.
 fn replay(line: Str) -> Text {
   var game = Game.from_opening()
-  game.play_line(line)
+  game.play_lines([Line { number: 1, indent: 0, text: line }]) catch :at_line(_, problem) {
+    fail problem
+  }
+
   black = cell_names(game.position.stones(:black).list())
   white = cell_names(game.position.stones(:white).list())
   "{black} / {white} / {game.position.to_move.name}"

@@ -8,6 +8,7 @@ pub type Problem =
   | not_a_move(Text)
   | occupied(Cell)
   | wrong_move_number(Int)
+  | misplaced_dots(number: Int)
   | misplaced_swap
   | already_won(Player)
   | already_resigned
@@ -25,6 +26,8 @@ pub fn Problem.message(self) -> Text {
     :occupied(cell) => "{cell_name(cell)} already has a stone"
     :wrong_move_number(number) =>
       "move number {number} is out of step, so moves are missing or in the wrong order"
+    :misplaced_dots(number) =>
+      "\"{number}...\" can only stand before the second move of pair {number}"
     :misplaced_swap => "a swap can only be the second move of a game"
     :already_won(winner) => "there's a move after {player_name(winner)} has won"
     :already_resigned => "there's a move after a resignation"

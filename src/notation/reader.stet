@@ -26,10 +26,7 @@ pub fn read_record(text: Str) -> Record fails Unreadable {
 
   moves_start = diagram_size(lines)
   var game = starting_game(lines[..moves_start])
-  for line in lines[moves_start..] {
-    game.play_line(line.text) catch problem { fail Unreadable.at_line(line.number, problem) }
-  }
-
+  game.play_lines(lines[moves_start..])
   Record { turns: game.turns, final_position: game.position }
 }
 
@@ -45,10 +42,10 @@ fn diagram_size(lines: [Line]) -> Int {
       row_count < side
     }
 
-    is_moves = if is_row_due { begins_with_a_move(line.text) } else { looks_like_moves(line.text) }
+    is_moves = if is_row_due { begins_with_a_move(line) } else { looks_like_moves(line) }
     if is_surely_a_row(line.text) or (is_row_due and could_be_row(line.text, row_count + 1)) {
       row_count += 1
-    } else if is_only_numbering(line.text) {
+    } else if is_only_numbering(line) {
       continue  // The first move's number may be on a line above it.
     } else if is_moves {
       return size
