@@ -1,0 +1,36 @@
+#!/usr/bin/env python3
+"""Checks the memory that the built program needs for its hardest questions."""
+import os
+import subprocess
+
+MOST_BYTES = 1_000_000_000
+
+
+def run(game, *options):
+    """Returns what's printed, once the run has been found to be within the limits."""
+    command = [os.environ["PROGRAM"], *map(str, options)]
+    pipe = subprocess.PIPE
+    with subprocess.Popen(command, stdin=pipe, stdout=pipe, text=True) as program:
+        program.stdin.write(game)
+        program.stdin.close()
+        output = program.stdout.read()
+        _, status, usage = os.wait4(program.pid, 0)
+
+    assert os.waitstatus_to_exitcode(status) in ([0, 1] if "--puzzle" in options else [0]), game
+    assert usage.ru_maxrss * 1024 < MOST_BYTES, (game, options, f"{usage.ru_maxrss // 1024} MB")
+    return output
+
+
+def check_long_lists():
+    """Each has 107 winning moves, and most of them have a solution of many thousands of lines."""
+    verdict = run("f7 d7 h6 k2 i4 c7 h3 g5 g2 f1 e9 h9 c10 c11", "--puzzle", "--depth", 9)
+    assert "has more than one solution. Black has 107 winning moves" in verdict
+    assert "in 8 moves: g1 h1 i1 h2 i2 j2 g3 i3 h4 h5 i5 g6 g7 e8 f8 d10 e10 b11 d11\n" in verdict
+
+    moves = run("f7 e7 g8 e8 h9 d8 g5 g3 i4 i5 j2 c7 i10 h11", "--moves", "--depth", 9)
+    assert "Black has 107 winning moves" in moves
+    assert "in 8 moves: j1 k1 i3 j3 h4 h5 f6 g6 g7 f8 h8 g9 f10 g10 h10 g11 i11\n" in moves
+
+
+if __name__ == "__main__":
+    check_long_lists()
