@@ -1,7 +1,10 @@
 #!/usr/bin/env python3
 """Checks the memory that the built program needs for its hardest questions."""
 import os
+import random
 import subprocess
+
+from reference import NAMES
 
 MOST_BYTES = 1_000_000_000
 
@@ -32,5 +35,39 @@ def check_long_lists():
     assert "in 8 moves: j1 k1 i3 j3 h4 h5 f6 g6 g7 f8 h8 g9 f10 g10 h10 g11 i11\n" in moves
 
 
+def loose_chain(rng):
+    """Black spreads seven stones down the board, which makes for wins with many variations."""
+    played, column = [], rng.randrange(6, 10)
+    for row in sorted(rng.sample(range(1, 10), 7)):
+        column += rng.choice([-1, -1, 0, 1])
+        played.append(NAMES[11 * row + min(max(column, 0), 10)])
+    white = rng.sample([cell for cell in NAMES if cell not in played], 7)
+    return [cell for pair in zip(played, white) for cell in pair]
+
+
+# Black has most of a chain of bridges, and White has played near its ends.
+BRIDGED_GAMES = [
+    "f6 i9 e5 c7 d4 f3 e8 b2 c9 j4 e2 f2 a10 c1",
+    "f7 g5 e6 c11 e9 i5 c10 d8 f4 a6 e3 k8 d2 k6",
+    "g6 i4 h4 e6 h7 g8 i8 i5 j9 i10 g3 d5 f2 f1 k10 j11",
+]
+
+
+def bridged_game(rng):
+    """Returns one of those games, with two of White's stones put somewhere else."""
+    played = rng.choice(BRIDGED_GAMES).split()
+    for at in rng.sample(range(1, len(played), 2), 2):
+        played[at] = rng.choice([cell for cell in NAMES if cell not in played])
+    return played
+
+
+def check_deep_questions(played):
+    run(" ".join(played), "--moves", "--puzzle", "--defences", "--depth", 9)
+    run(" ".join(played), "--review", "--depth", 9)
+
+
 if __name__ == "__main__":
     check_long_lists()
+    for seed in range(6):
+        check_deep_questions(bridged_game(random.Random(seed)))
+        check_deep_questions(loose_chain(random.Random(seed)))
