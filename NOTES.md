@@ -63,6 +63,7 @@ The owner has settled seven earlier questions, which are listed at the end.
   The rest of the record still has to be readable and legal.
 - `--review` is refused if no stone is played, or with `--before`, `--puzzle`, `--moves` or
   `--defences`. So is an N that isn't one of the record's moves.
+- Lists, puzzle verdicts and reviews need under 1 GB at any depth. A printed solution may need more.
 - Reviewing an ordinary 60-move game at depth 7 takes seconds, not minutes.
 
 ### Settled by the owner

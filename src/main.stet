@@ -96,9 +96,9 @@ fn analyze(position: Position, options: Options) -> Answer {
   if options.puzzle or options.moves {
     wins = analyst.winning_moves(position, depth)
     spec game = game_at(position)
-    prove if wins.size == 1 { game.is_only_solution(wins[0].plan.move, depth) }
+    prove if wins.size == 1 { game.is_only_solution(wins[0].move, depth) }
     prove if wins.size > 1 {
-      game.wins_by(wins[0].plan.move, depth) and game.wins_by(wins[1].plan.move, depth)
+      game.wins_by(wins[0].move, depth) and game.wins_by(wins[1].move, depth)
     }
 
     is_bad_puzzle = options.puzzle and wins.size != 1
@@ -126,9 +126,10 @@ fn defence_sections(edit analyst: Analyst, position: Position, depth: Depth) -> 
 
   var sections = List<Text>()
   for win in analyst.winning_moves(position, quickest.moves) {
-    var section = report.headline(win)
+    var section = report.headline(position, win)
     if win.moves > 1 {
-      next = position.after(win.plan.move)
+      next = position.after(win.move)
+      prove not game_at(position).after_move(win.move).has_no_defence(win.moves - 2)
       section += report.defences(next, depth, analyst.longest_defences(next, depth))
     }
 

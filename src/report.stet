@@ -6,7 +6,8 @@ import notation/diagram { draw, draw_board }
 import notation/names { cell_name, cell_names, player_name }
 import notation/record { Turn }
 import search/analysis {
-  Defences, Depth, are_longest_defences, are_ranked, are_winning_moves, is_quickest_win,
+  Defences, Depth, WinningMove, are_longest_defences, are_ranked, are_winning_moves,
+  is_quickest_win,
 }
 import search/grades { Grade }
 import search/joins { Join, find_join }
@@ -37,10 +38,11 @@ pub fn forced_win(position: Position, depth: Depth, found: ForcedWin?) -> Text {
   proved require is_quickest_win(found, position, depth)
 
   win = found else return no_win(position, depth)
-  "{headline(win)}\n{solution.describe(win)}"
+  first = WinningMove { move: win.plan.move, moves: win.moves }
+  "{headline(position, first)}\n{solution.describe(win)}"
 }
 
-pub fn winning_moves(position: Position, depth: Depth, wins: [ForcedWin]) -> Text {
+pub fn winning_moves(position: Position, depth: Depth, wins: [WinningMove]) -> Text {
   proved require are_winning_moves(wins, position, depth)
 
   if wins.is_empty() { return no_win(position, depth) }
@@ -49,20 +51,20 @@ pub fn winning_moves(position: Position, depth: Depth, wins: [ForcedWin]) -> Tex
   "{player_name(position.to_move)} has {count} within {move_count(depth)}:\n{by_length(wins)}"
 }
 
-pub fn puzzle(position: Position, depth: Depth, wins: [ForcedWin]) -> Text {
+pub fn puzzle(position: Position, depth: Depth, wins: [WinningMove]) -> Text {
   proved require are_winning_moves(wins, position, depth)
 
   match wins {
     [] => "The puzzle has no solution. {no_win(position, depth)}"
-    [win] => sound_puzzle(win, depth)
+    [win] => sound_puzzle(position, win, depth)
     else => "The puzzle has more than one solution. {winning_moves(position, depth, wins)}"
   }
 }
 
-fn sound_puzzle(win: ForcedWin, depth: Depth) -> Text {
-  proved require game_at(win.position).is_only_solution(win.plan.move, depth)
+fn sound_puzzle(position: Position, win: WinningMove, depth: Depth) -> Text {
+  proved require game_at(position).is_only_solution(win.move, depth)
 
-  verdict = "The puzzle is sound: {cell_name(win.plan.move)} is the only first move "
+  verdict = "The puzzle is sound: {cell_name(win.move)} is the only first move "
     + "that wins within {move_count(depth)}.\n"
   if win.moves < depth { "{verdict}It needs only {move_count(win.moves)}.\n" } else { verdict }
 }
@@ -124,17 +126,19 @@ fn grade_name(grade: Grade) -> Text {
   }
 }
 
-pub fn headline(win: ForcedWin) -> Text {
-  winner = player_name(win.position.to_move)
-  "{winner} wins in {move_count(win.moves)}, starting with {cell_name(win.plan.move)}.\n"
+pub fn headline(position: Position, win: WinningMove) -> Text {
+  proved require game_at(position).wins_by(win.move, win.moves)
+
+  winner = player_name(position.to_move)
+  "{winner} wins in {move_count(win.moves)}, starting with {cell_name(win.move)}.\n"
 }
 
-fn by_length(wins: [ForcedWin]) -> Text {
+fn by_length(wins: [WinningMove]) -> Text {
   proved require are_ranked(wins)
 
   var text = ""
   for group in wins.chunks_by(win => win.moves) {
-    text.add("  in {move_count(group[0].moves)}: {cell_names(group.map(win => win.plan.move))}\n")
+    text.add("  in {move_count(group[0].moves)}: {cell_names(group.map(win => win.move))}\n")
   }
 
   text

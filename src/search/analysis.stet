@@ -15,6 +15,10 @@ import ./solver { Solver }
 // The most moves that the winner may take.
 pub type Depth = Int where 1 <= it <= max_depth, "has to be from 1 to 9"
 
+// A first move that wins, and the fewest moves that it needs. Its plan isn't kept, since a plan can
+// take over 100 MB, and a list can have over 100 moves.
+pub data WinningMove { move: Cell, moves: Int }
+
 pub type Defences =
   | escape(cells: List<Cell>)  // After these, the opponent has no win within the depth.
   // Every move loses, and these take the most moves to beat.
@@ -29,23 +33,23 @@ pub spec fn is_quickest_win(found: ForcedWin?, position: Position, depth: Int) -
 
 // Each first move that wins within the depth is listed once, with the fewest moves that it needs.
 // The quickest come first.
-pub spec fn are_winning_moves(wins: [ForcedWin], position: Position, depth: Int) -> Bool {
+pub spec fn are_winning_moves(wins: [WinningMove], position: Position, depth: Int) -> Bool {
   game = game_at(position)
   (every move: Cell {
-    game.wins_by(move, depth) == any win in wins { win.plan.move == move }
+    game.wins_by(move, depth) == any win in wins { win.move == move }
   })
     and (every win in wins {
-      win.position == position
-        and win.moves <= depth
-        and not game.wins_by(win.plan.move, win.moves - 1)
+      win.moves <= depth
+        and game.wins_by(win.move, win.moves)
+        and not game.wins_by(win.move, win.moves - 1)
     })
     and are_ranked(wins)
 }
 
-pub spec fn are_ranked(wins: [ForcedWin]) -> Bool {
+pub spec fn are_ranked(wins: [WinningMove]) -> Bool {
   every later in 0..wins.size {
     every at in 0..later {
-      wins[at].moves <= wins[later].moves and wins[at].plan.move != wins[later].plan.move
+      wins[at].moves <= wins[later].moves and wins[at].move != wins[later].move
     }
   }
 }
@@ -116,8 +120,8 @@ pub fn Analyst.win_by(edit self, position: Position, move: Cell, depth: Depth) -
   none
 }
 
-// Returns a win for each first move that has one.
-pub fn Analyst.winning_moves(edit self, position: Position, depth: Depth) -> List<ForcedWin> {
+// Returns each first move that wins.
+pub fn Analyst.winning_moves(edit self, position: Position, depth: Depth) -> List<WinningMove> {
   proved require not has_won(position.stones(position.to_move), position.to_move)
   claim are_winning_moves(result, position, depth)
 
@@ -126,7 +130,7 @@ pub fn Analyst.winning_moves(edit self, position: Position, depth: Depth) -> Lis
   proof more_moves_are_enough(game, depth)
   attack = Attack(position, position.to_move)
   quickest = @solver.quickest_win(attack, depth) else return []
-  var wins = List<ForcedWin>(), undecided = position.empty_cells()
+  var wins = List<WinningMove>(), undecided = position.empty_cells()
   for moves in quickest.moves..depth + 1 {
     invariant are_ranked(wins) and are_decided(wins, undecided, position, moves - 1)
     invariant every cell: Cell {
@@ -148,7 +152,8 @@ pub fn Analyst.winning_moves(edit self, position: Position, depth: Depth) -> Lis
       }
 
       if @solver.defend(attack.after_move(move), moves - 1) is :forced(_) {
-        wins.push(@confirm(position, move, moves))
+        _ = @confirm(position, move, moves)
+        wins.push(WinningMove { move, moves })
         undecided = undecided.minus(move)
       }
     }

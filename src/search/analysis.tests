@@ -19,7 +19,7 @@ test "the winning moves are the model's, each with its own length" (seed: u32, d
   }
 
   wins = analyst.winning_moves(position, depth)
-  expect wins.map(win => (win.moves, Int(win.plan.move))) == expected.sorted()
+  expect wins.map(win => (win.moves, Int(win.move))) == expected.sorted()
 }
 
 test "the longest defences are the model's" (seed: u32, depth: Depth) {

@@ -105,7 +105,7 @@ pub fn quickest_wins(edit analyst: Analyst, position: Position, depth: Depth) ->
   proof more_time_spoils_no_win(position, depth)
   quickest = try analyst.forced_win(position, depth)
   wins = analyst.winning_moves(position, quickest.moves)
-  Best { grade: :wins(quickest.moves), cells: Cells.of(wins.map(win => win.plan.move)) }
+  Best { grade: :wins(quickest.moves), cells: Cells.of(wins.map(win => win.move)) }
 }
 
 // Returns the best cells for a side that has no win.

@@ -68,18 +68,18 @@ proof fn attack_wins_too(game: Game, attack: Attack, move: Cell, moves: Int) {
 }
 
 // Each empty cell is either undecided, or has a win that's as quick as it can be.
-spec fn are_decided(wins: [ForcedWin], undecided: Cells, position: Position, limit: Int) -> Bool {
+spec fn are_decided(wins: [WinningMove], undecided: Cells, position: Position, limit: Int) -> Bool {
   game = game_at(position)
   (every cell: Cell {
     if game.is_empty(cell) {
-      undecided.has(cell) or any win in wins { win.plan.move == cell }
+      undecided.has(cell) or any win in wins { win.move == cell }
     }
   })
     and every win in wins {
-      win.position == position
-        and win.moves <= limit
-        and not undecided.has(win.plan.move)
-        and not game.wins_by(win.plan.move, win.moves - 1)
+      win.moves <= limit
+        and not undecided.has(win.move)
+        and game.wins_by(win.move, win.moves)
+        and not game.wins_by(win.move, win.moves - 1)
     }
 }
 
