@@ -1,5 +1,5 @@
 #!/usr/bin/env python3
-"""Checks the memory that the built program needs for its hardest questions."""
+"""Checks the time and memory that the built program needs for its hardest questions."""
 import os
 import random
 import subprocess
@@ -9,7 +9,7 @@ from reference import NAMES
 MOST_BYTES = 1_000_000_000
 
 
-def run(game, *options):
+def run(game, *options, most_seconds=None):
     """Returns what's printed, once the run has been found to be within the limits."""
     command = [os.environ["PROGRAM"], *map(str, options)]
     pipe = subprocess.PIPE
@@ -21,6 +21,10 @@ def run(game, *options):
 
     assert os.waitstatus_to_exitcode(status) in ([0, 1] if "--puzzle" in options else [0]), game
     assert usage.ru_maxrss * 1024 < MOST_BYTES, (game, options, f"{usage.ru_maxrss // 1024} MB")
+
+    # The processor's time doesn't depend on what else is running.
+    seconds = usage.ru_utime + usage.ru_stime
+    assert most_seconds is None or seconds <= most_seconds, (game, options, f"{seconds:.0f} s")
     return output
 
 
@@ -66,7 +70,42 @@ def check_deep_questions(played):
     run(" ".join(played), "--review", "--depth", 9)
 
 
+# In each, a threat is overlooked for many moves, and few of the defences against it hold.
+SLOW_GAMES = [
+    "d3 i3 e1 g4 c5 k2 b7 c7 e6 e5 f2 d8 h4 h3 j2 f3 e4 f4 d7 c8 "
+    "a9 h2 d6 a11 k3 b10 i4 f7 h1 j1 g6 c10 g5 g7 h6 f9 j5 e8 c2 g8 "
+    "b1 j3 j4 h9 k6 g11 b4 e11 a6 d10 a3 i10 f5 j11 i7 j8 c6 h7 i6 g10",
+    "i5 c4 h7 i8 g9 g7 f10 j6 j3 b3 a10 e8 k1 i4 j4 h8 g8 e11 b11 f11 "
+    "b8 d10 b9 h6 i6 j2 k2 h11 a7 g10 d8 f9 c7 b6 c10 d11 d5 i9 a11 h4 "
+    "i10 b10 j9 h3 g11 k4 k5 h9 k9 h10 c11 j8 e10 j7 k8 k10 j11 j5 k6 i7",
+]
+
+
+def review(game):
+    return run(game, "--review", most_seconds=30)
+
+
+def check_slow_games():
+    first, second = SLOW_GAMES
+    lines = review(first).splitlines()
+    assert "  45. Black k6 (loses in 5), best: h8 j8 (loses in 7)" in lines
+    assert lines[-1] == "White has a forced win from move 51 on."
+    assert run(first, "--before", 46, "--puzzle", "--depth", 5).endswith(
+        "The puzzle is sound: j8 is the only first move that wins within 5 moves.\n"
+    )
+
+    lines = review(second).splitlines()
+    assert "  42. White b10 (loses in 6), best: e1 e2 e3 e4 c6 d6 (undecided)" in lines
+    assert lines[-1] == "Black has a forced win from move 60 on."
+    assert run(second, "--review", "--depth", 4).endswith(
+        "Mistakes, looking 4 moves ahead:\n"
+        "  19. Black b11 (undecided), best: f11 (wins in 3)\n"
+        "The game is undecided at that depth.\n"
+    )
+
+
 if __name__ == "__main__":
+    check_slow_games()
     check_long_lists()
     for seed in range(6):
         check_deep_questions(bridged_game(random.Random(seed)))
