@@ -4,7 +4,7 @@ import os
 import random
 import subprocess
 
-from reference import NAMES
+from reference import NAMES, OPPONENT, route, sides
 
 MOST_BYTES = 1_000_000_000
 
@@ -104,7 +104,20 @@ def check_slow_games():
     )
 
 
+def overlooked_threat(rng):
+    """Returns 60 moves that begin as a slow game does, and go on away from either side's route."""
+    played = rng.choice(SLOW_GAMES).split()[: rng.randrange(36, 48)]
+    while len(played) < 60:
+        player, own, theirs = sides(played)
+        routes = [route(player, own, theirs, 9), route(OPPONENT[player], theirs, own, 9)]
+        avoided = {*played, *(cell for cells in routes for cell in cells or ())}
+        played.append(rng.choice([cell for cell in NAMES if cell not in avoided]))
+    return played
+
+
 if __name__ == "__main__":
+    for seed in range(20):
+        review(" ".join(overlooked_threat(random.Random(seed))))
     check_slow_games()
     check_long_lists()
     for seed in range(6):
