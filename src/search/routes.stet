@@ -23,7 +23,7 @@ internal spec fn Routes.includes(self, path: [Cell], attack: Attack) -> Bool {
 }
 
 // Item i has the empty cells where a stone would be joined to an edge, given i other new stones.
-type Frontiers = [Cells; max_depth]
+internal type Frontiers = [Cells; max_depth]
 
 // Returns the routes that need at most `limit` stones, for an attacker who hasn't yet connected.
 internal fn routes_within(attack: Attack, limit: Moves) -> Routes? {
@@ -85,7 +85,7 @@ internal fn routes_within(attack: Attack, limit: Moves) -> Routes? {
   none
 }
 
-fn frontiers(attack: Attack, edge: Edge, count: Moves) -> Frontiers {
+internal fn frontiers(attack: Attack, edge: Edge, count: Moves) -> Frontiers {
   claim are_frontiers(result, attack, edge, count)
 
   on_edge = Cells.along(edge)

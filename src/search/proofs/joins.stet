@@ -2,7 +2,7 @@
 part of joins
 
 // A chain of the player's stones leads to the cell from their first edge.
-spec fn is_rooted(cell: Cell, own: Cells, player: Player) -> Bool {
+internal spec fn is_rooted(cell: Cell, own: Cells, player: Player) -> Bool {
   any path: List<Cell> { is_root(path, own, player) and path[path.size - 1] == cell }
 }
 
@@ -127,14 +127,14 @@ proof fn roots_spread(path: [Cell], own: Cells, player: Player, at: Int) {
   root_grows(path[at - 1], path[at], own, own, player)
 }
 
-proof fn takes_root(cell: Cell, own: Cells, player: Player) {
+internal proof fn takes_root(cell: Cell, own: Cells, player: Player) {
   require own.has(cell), is_on_edge(cell, player.first_edge)
   claim is_rooted(cell, own, player)
 
   chain_is_rooted([cell], own, player)
 }
 
-proof fn root_grows(cell: Cell, next: Cell, own: Cells, more: Cells, player: Player) {
+internal proof fn root_grows(cell: Cell, next: Cell, own: Cells, more: Cells, player: Player) {
   require is_rooted(cell, own, player), touches(cell, next), is_within(own, more), more.has(next)
   claim is_rooted(next, more, player)
 

@@ -2,7 +2,7 @@
 part of routes
 
 // The path starts on the edge, and keeps to the attacker's stones and empty cells.
-spec fn leads_from(edge: Edge, path: [Cell], attack: Attack) -> Bool {
+internal spec fn leads_from(edge: Edge, path: [Cell], attack: Attack) -> Bool {
   is_chain(path, attack.stones.union(attack.empty)) and is_on_edge(path[0], edge)
 }
 
@@ -18,7 +18,7 @@ spec fn has_all_within(cells: Cells, attack: Attack, edge: Edge, gaps: Int) -> B
 }
 
 // Each of the first `count` has every such cell that's a gap itself.
-spec fn are_frontiers(found: Frontiers, attack: Attack, edge: Edge, count: Int) -> Bool {
+internal spec fn are_frontiers(found: Frontiers, attack: Attack, edge: Edge, count: Int) -> Bool {
   count <= max_depth and every i in 0..count {
     has_all_within(found[i].union(attack.stones), attack, edge, i)
   }
