@@ -208,9 +208,16 @@ pub proof fn size_is_one(cells: Cells, cell: Cell) {
   prove (rest.size() == 0) == rest.is_empty()
 }
 
+pub proof fn same_cells(a: Cells, b: Cells) {
+  require every cell: Cell { a.has(cell) == b.has(cell) }
+  claim a == b
+
+  prove a.difference(b).is_empty() and b.difference(a).is_empty()
+}
+
 proof fn only_zero_has_no_bits(word: u64) { claim (word.count_ones() == 0) == (word == 0) by bits }
 
-proof fn one_fewer(cells: Cells, cell: Cell) {
+pub proof fn one_fewer(cells: Cells, cell: Cell) {
   require cells.has(cell)
   claim cells.minus(cell).size() == cells.size() - 1
 

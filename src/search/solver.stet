@@ -83,7 +83,7 @@ internal fn Solver.defend(edit self, attack: Attack, limit: Moves) -> Outcome {
   }
 
   var untried = routes.cells
-  while (@best_of(untried.intersection(routes.bottleneck)) else @best_of(untried))
+  while (best_of(untried.intersection(routes.bottleneck), @merit) else best_of(untried, @merit))
       is some(defence) {
     win = @quickest_win(attack.after_defence(defence), limit) else {
       @merit[defence] += limit * limit
@@ -102,7 +102,7 @@ fn Solver.win_in_exactly(edit self, attack: Attack, moves: Moves) -> Win? {
   claim misses_nothing(result, attack, moves)
 
   var candidates = attack.empty
-  while @best_of(candidates) is some(move) {
+  while best_of(candidates, @merit) is some(move) {
     invariant every cell: Cell {
       if attack.connects_by(cell, moves) { candidates.has(cell) }
     }
@@ -136,12 +136,12 @@ fn moves_despite(attack: Attack, defence: Cell, moves: Moves) -> Cells {
   routes.cells.plus(defence)
 }
 
-fn Solver.best_of(self, cells: Cells) -> Cell? {
+internal fn best_of(cells: Cells, merit: [Int; cell_count]) -> Cell? {
   claim if result is none { cells.is_empty() }
 
   var best = try cells.first(), rest = cells
   while rest.first() is some(cell) {
-    if @merit[cell] > @merit[best] { best = cell }
+    if merit[cell] > merit[best] { best = cell }
     rest = rest.minus(cell)
   }
 

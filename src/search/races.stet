@@ -1,0 +1,237 @@
+// Says whether there's a forced win, by treating the game as a race to fill one of a list of
+// routes. That's far quicker than solver.stet on a hard position, but it doesn't lead to a plan.
+//
+// Each win comes with its zone, which is the empty cells that it needs.
+
+part proofs/races
+
+import geometry/bitboard { Cells, one_fewer, same_cells, size_is_one }
+import geometry/grid { Cell, cell_count }
+import ./attacks { Attack, Moves }
+import ./solver { best_of }
+
+// The attacker is to move, and fills one of the routes within `moves` whatever the defender does.
+internal spec fn can_fill(attack: Attack, routes: [Cells], moves: Int) -> Bool {
+  decreases (max(moves, 0), 1)
+
+  has_filled(attack, routes) or any move: Cell { fills_by(attack, routes, move, moves) }
+}
+
+internal spec fn fills_by(attack: Attack, routes: [Cells], move: Cell, moves: Int) -> Bool {
+  decreases (max(moves, 0), 0)
+
+  moves > 0 and attack.empty.has(move) and will_fill(attack.after_move(move), routes, moves - 1)
+}
+
+// The same, with the defender to move.
+internal spec fn will_fill(attack: Attack, routes: [Cells], moves: Int) -> Bool {
+  decreases (max(moves, 0), 2)
+
+  every defence: Cell { can_fill(attack.after_defence(defence), routes, moves) }
+}
+
+internal spec fn has_filled(attack: Attack, routes: [Cells]) -> Bool {
+  any route in routes { route.difference(attack.stones).is_empty() }
+}
+
+// A race depends only on the gaps that are left, so each is searched as if from an empty board.
+// That way, one answer serves all the positions that leave the same gaps.
+const start = Attack { player: :black, stones: Cells.empty(), empty: Cells.all() }
+
+data Race { routes: List<Cells>, limit: Moves }
+
+// How a race ends that starts with the defender to move.
+internal type Ending = forced(zone: Cells) | refuted(by: Cell)
+
+// Forgetting what's known only costs time, and keeps it to about 200 MB.
+const max_remembered = 10_000_000
+
+// An answer takes about as much room as this many routes, besides those of its race.
+const answer_size = 8
+
+internal type Racer {
+  known: Map<Race, Cells?> = Map(),
+  pub readonly remembered: Int = 0,  // The size of all that's known, counted in routes.
+}
+  claim every race, answer in @known { is_right(answer, start, race.routes, race.limit) }
+
+// The attacker wins with only the zone to play in, or if there's none, can't win.
+internal spec fn is_right(answer: Cells?, attack: Attack, routes: [Cells], limit: Int) -> Bool {
+  zone = answer else return not can_fill(attack, routes, limit)
+  can_fill(attack.confined_to(zone), routes, limit)
+}
+
+internal fn Racer.new() -> Racer { Racer {} }
+
+// Returns the zone of a win for an attacker who is to move.
+internal fn Racer.win(edit self, attack: Attack, routes: [Cells], limit: Moves) -> Cells? {
+  claim is_right(result, attack, routes, limit)
+
+  var left = List<Cells>()
+  for at, route in routes {
+    invariant are_left(left, attack, routes[..at], limit)
+    invariant left.is_empty() or limit > 0
+
+    if not is_in_reach(route, attack, limit) { continue }
+    gaps = route.difference(attack.stones)
+    if gaps.size() <= 1 {
+      proof last_gap_wins(attack, routes, route, limit)
+      return gaps
+    }
+
+    left.push(gaps)
+  }
+
+  proof only_the_gaps_matter(attack, routes, left, limit)
+  if left.is_empty() {
+    proof race_needs_a_route(start, left, limit)
+    return none
+  }
+
+  @win_from_start(Race { routes: left, limit })
+}
+
+fn Racer.win_from_start(edit self, take race: Race) -> Cells? {
+  proved require race.limit > 0
+  claim is_right(result, start, race.routes, race.limit)
+
+  if @known.get(race) is some(answer) { return answer }
+  proof more_time_still_fills(race.routes, race.limit)
+  answer = @win(start, race.routes, race.limit - 1) else @win_in_exactly(race.routes, race.limit)
+  if @remembered > max_remembered { (@known, @remembered) = (Map(), 0) }
+  @remembered += race.routes.size + answer_size
+  @known[race] = answer
+  answer
+}
+
+// Says whether the attacker wins within `limit` moves when it's the defender's turn.
+internal fn Racer.defend(edit self, attack: Attack, routes: [Cells], limit: Moves) -> Ending {
+  claim match result {
+    :forced(zone) =>
+      will_fill(attack, routes, limit) and will_fill(attack.confined_to(zone), routes, limit)
+    :refuted(_) => not will_fill(attack, routes, limit)
+  }
+
+  ranking = Ranking(attack, routes, limit)
+  var zone = Cells.empty(), untried = Cells.all()
+  while ranking.best_among(untried) is some(defence) {
+    invariant every cell: Cell {
+      untried.has(cell) or can_fill(attack.confined_to(zone).after_defence(cell), routes, limit)
+    }
+
+    needed = @win(attack.after_defence(defence), routes, limit) else return :refuted(defence)
+    proof one_more_answer(attack, routes, zone, defence, needed, limit)
+    zone = zone.union(needed)
+    untried = untried.intersection(needed).minus(defence)
+  }
+
+  proof zone_is_enough(attack, routes, zone, limit)
+  :forced(zone)
+}
+
+fn Racer.win_in_exactly(edit self, routes: [Cells], moves: Moves) -> Cells? {
+  proved require moves > 0 and not can_fill(start, routes, moves - 1)
+  claim is_right(result, start, routes, moves)
+
+  ranking = Ranking(start, routes, moves)
+  var candidates = Cells.all()
+  while ranking.best_among(candidates) is some(move) {
+    invariant every cell: Cell {
+      if fills_by(start, routes, cell, moves) { candidates.has(cell) }
+    }
+
+    ending: Ending = if spoiler_of(move, routes) is some(defence) {
+      :refuted(defence)
+    } else {
+      @defend(start.after_move(move), routes, moves - 1)
+    }
+
+    match ending {
+      :forced(zone) => {
+        prove start.confined_to(zone.plus(move)).after_move(move)
+          == start.after_move(move).confined_to(zone)
+        prove fills_by(start.confined_to(zone.plus(move)), routes, move, moves)
+        return zone.plus(move)
+      }
+      :refuted(defence) => {
+        proof winning_moves_are_needed(routes, defence, moves)
+        candidates = candidates.minus(move).intersection(moves_despite(routes, defence))
+      }
+    }
+  }
+
+  none
+}
+
+// Returns a defence that would block every route through the move, and so waste it.
+fn spoiler_of(move: Cell, routes: [Cells]) -> Cell? {
+  claim if result is some(defence) {
+    defence != move and every route in routes {
+      if route.has(move) { route.has(defence) }
+    }
+  }
+
+  var shared = Cells.all().minus(move)
+  for at, route in routes {
+    invariant every cell: Cell {
+      if shared.has(cell) {
+        cell != move and every i in 0..at {
+          if routes[i].has(move) { routes[i].has(cell) }
+        }
+      }
+    }
+
+    if route.has(move) { shared = shared.intersection(route) }
+  }
+
+  shared.first()
+}
+
+// A winning move has to take this defence's cell, or be on a route that avoids it.
+fn moves_despite(routes: [Cells], defence: Cell) -> Cells {
+  claim result.has(defence)
+  claim every route in routes {
+    every cell: Cell {
+      if route.has(cell) and not route.has(defence) { result.has(cell) }
+    }
+  }
+
+  var cells = Cells.only(defence)
+  for route in routes {
+    if not route.has(defence) { cells = cells.union(route) }
+  }
+
+  cells
+}
+
+// The attacker could fill the route within `limit` moves, if nobody defended.
+fn is_in_reach(route: Cells, attack: Attack, limit: Int) -> Bool {
+  gaps = route.difference(attack.stones)
+  gaps.size() <= limit and gaps.difference(attack.empty).is_empty()
+}
+
+// Both sides try the cells that are worth most first, which is what makes the race quick. A cell is
+// worth the routes that need it, and a route is worth twice as much for each gap fewer.
+type Ranking { worth: [Int; cell_count] = [0; cell_count], needed: Cells = Cells.empty() }
+
+fn Ranking.new(attack: Attack, routes: [Cells], limit: Moves) -> Ranking {
+  var ranking = Ranking {}
+  for route in routes {
+    if not is_in_reach(route, attack, limit) { continue }
+    var gaps = route.difference(attack.stones)
+    ranking.needed = ranking.needed.union(gaps)
+    route_worth = 1 << (limit - gaps.size())
+    while gaps.first() is some(cell) {
+      ranking.worth[cell] += route_worth
+      gaps = gaps.minus(cell)
+    }
+  }
+
+  ranking
+}
+
+fn Ranking.best_among(self, cells: Cells) -> Cell? {
+  claim if result is none { cells.is_empty() }
+
+  best_of(cells.intersection(@needed), @worth) else cells.first()
+}
