@@ -147,3 +147,20 @@ internal proof fn win_needs_a_route(attack: Attack, moves: Int) {
   prove not nothing.can_connect(moves)
   win_carries_over(attack, moves, nothing, moves)
 }
+
+internal proof fn more_room_still_wins(attack: Attack, other: Attack, moves: Int) {
+  require other.player == attack.player, other.stones == attack.stones, moves >= 0
+  require every cell: Cell {
+    if attack.empty.has(cell) { other.empty.has(cell) }
+  }
+
+  claim if attack.can_connect(moves) { other.can_connect(moves) }
+
+  prove every path: List<Cell> {
+    if attack.is_route(path, moves) { keeps_route(attack, other, path) }
+  } by {
+    prove every cell in path { attack.stones.union(attack.empty).has(cell) }
+  }
+
+  win_carries_over(attack, moves, other, moves)
+}
