@@ -64,7 +64,7 @@ The owner has settled seven earlier questions, which are listed at the end.
 - `--review` is refused if no stone is played, or with `--before`, `--puzzle`, `--moves` or
   `--defences`. So is an N that isn't one of the record's moves.
 - Lists, puzzle verdicts and reviews need under 1 GB at any depth. A printed solution may need more.
-- Reviewing an ordinary 60-move game at depth 7 takes seconds, not minutes.
+- Reviewing a 60-move game at depth 7 takes 30 seconds at most.
 
 ### Settled by the owner
 - **Filling a bridge counts as a move.** "A win in 3" means that the winner's third stone completes

@@ -121,11 +121,11 @@ fn analyze(position: Position, options: Options) -> Answer {
 fn defence_sections(edit analyst: Analyst, position: Position, depth: Depth) -> List<Text> {
   proved require not position.is_over()
 
-  quickest = analyst.forced_win(position, depth)
+  quickest = analyst.fewest_moves(position, depth)
     else return [report.defences(position, depth, analyst.longest_defences(position, depth))]
 
   var sections = List<Text>()
-  for win in analyst.winning_moves(position, quickest.moves) {
+  for win in analyst.winning_moves(position, quickest) {
     var section = report.headline(position, win)
     if win.moves > 1 {
       next = position.after(win.move)

@@ -5,9 +5,11 @@ part proofs/analysis
 
 import geometry/bitboard { Cells, is_in_reading_order }
 import geometry/chains { has_won }
+import geometry/crossing { only_one_player_connects }
 import geometry/grid { Cell }
 import geometry/positions { Position }
-import ./attacks { Attack, Moves, max_depth, keeps_route, win_carries_over }
+import ./attacks { Attack, max_depth, more_room_still_wins }
+import ./judge { Judge }
 import ./planner { write_plan }
 import ./plans { ForcedWin, Game, game_at, more_moves_are_enough }
 import ./solver { Solver }
@@ -15,8 +17,8 @@ import ./solver { Solver }
 // The most moves that the winner may take.
 pub type Depth = Int where 1 <= it <= max_depth, "has to be from 1 to 9"
 
-// A first move that wins, and the fewest moves that it needs. Its plan isn't kept, since a plan can
-// take over 100 MB, and a list can have over 100 moves.
+// A first move that wins, and the fewest moves that it needs. It has no plan, since a plan can take
+// over 100 MB, and a list can have over 100 moves.
 pub data WinningMove { move: Cell, moves: Int }
 
 pub type Defences =
@@ -75,46 +77,59 @@ pub spec fn are_longest_defences(found: Defences, position: Position, depth: Int
 }
 
 // Keeps what it learns from one question for the next.
-pub type Analyst { solver: Solver }
+pub type Analyst { solver: Solver, judge: Judge }
 
-pub fn Analyst.new() -> Analyst { Analyst { solver: Solver() } }
+pub fn Analyst.new() -> Analyst { Analyst { solver: Solver(), judge: Judge() } }
 
-// Returns a quickest win for the side to move.
+// Returns a quickest win for the side to move, with its plan.
 pub fn Analyst.forced_win(edit self, position: Position, depth: Depth) -> ForcedWin? {
   proved require not has_won(position.stones(position.to_move), position.to_move)
   claim is_quickest_win(result, position, depth)
   claim (result is not none) == game_at(position).can_win(depth)
 
-  proof search_sees_every_win(position)
+  proof search_is_exact(position)
   proof more_moves_are_enough(game_at(position), depth)
-  win = try @solver.quickest_win(Attack(position, position.to_move), depth)
-  @confirm(position, win.first_move, win.moves)
+  attack = Attack(position, position.to_move)
+  win = try @solver.quickest_win(attack, depth)
+  plan = write_plan(edit @solver, attack, win.first_move, win.moves)
+  ForcedWin.checked(position, plan, win.moves)
+    else panic("the search found a win that doesn't hold")
 }
 
-// Returns a quickest win that begins with this move.
-pub fn Analyst.win_by(edit self, position: Position, move: Cell, depth: Depth) -> ForcedWin? {
+// Returns the fewest moves that the side to move needs to force a win.
+pub fn Analyst.fewest_moves(edit self, position: Position, depth: Depth) -> Depth? {
   proved require not has_won(position.stones(position.to_move), position.to_move)
 
   spec game = game_at(position)
-  claim if result is some(win) {
-    win.position == position
-      and win.plan.move == move
-      and win.moves <= depth
-      and not game.wins_by(move, win.moves - 1)
+  claim if result is some(moves) {
+    moves <= depth and game.can_win(moves) and not game.can_win(moves - 1)
+  }
+
+  claim (result is not none) == game.can_win(depth)
+
+  proof search_is_exact(position)
+  proof more_moves_are_enough(game, depth)
+  @judge.fewest_moves(Attack(position, position.to_move), depth)
+}
+
+// The same, for a win that begins with this move.
+pub fn Analyst.fewest_moves_by(edit self, position: Position, move: Cell, depth: Depth) -> Depth? {
+  proved require not has_won(position.stones(position.to_move), position.to_move)
+
+  spec game = game_at(position)
+  claim if result is some(moves) {
+    moves <= depth and game.wins_by(move, moves) and not game.wins_by(move, moves - 1)
   } else {
     not game.wins_by(move, depth)
   }
 
-  proof search_sees_every_win(position)
-  proof more_moves_are_enough(game, depth)
+  proof search_is_exact(position)
   attack = Attack(position, position.to_move)
-  quickest = try @solver.quickest_win(attack, depth)
-  for moves in quickest.moves..depth + 1 {
+  quickest = try @fewest_moves(position, depth)
+  for moves in quickest..depth + 1 {
     invariant not game.wins_by(move, moves - 1)
 
-    if @solver.defend(attack.after_move(move), moves - 1) is :forced(_) {
-      return @confirm(position, move, moves)
-    }
+    if @judge.winning_moves(attack, Cells.only(move), moves).has(move) { return moves }
   }
 
   none
@@ -126,36 +141,30 @@ pub fn Analyst.winning_moves(edit self, position: Position, depth: Depth) -> Lis
   claim are_winning_moves(result, position, depth)
 
   spec game = game_at(position)
-  proof search_sees_every_win(position)
+  proof search_is_exact(position)
   proof more_moves_are_enough(game, depth)
   attack = Attack(position, position.to_move)
-  quickest = @solver.quickest_win(attack, depth) else return []
+  quickest = @fewest_moves(position, depth) else return []
   var wins = List<WinningMove>(), undecided = position.empty_cells()
-  for moves in quickest.moves..depth + 1 {
+  for moves in quickest..depth + 1 {
     invariant are_ranked(wins) and are_decided(wins, undecided, position, moves - 1)
     invariant every cell: Cell {
       if undecided.has(cell) { not game.wins_by(cell, moves - 1) }
     }
 
-    candidates = undecided.list()
-    for at, move in candidates {
+    var winning = @judge.winning_moves(attack, undecided, moves)
+    while winning.first() is some(move) {
       invariant are_ranked(wins) and are_decided(wins, undecided, position, moves)
       invariant every cell: Cell {
         if undecided.has(cell) { not game.wins_by(cell, moves - 1) }
       }
 
-      invariant every i in at..candidates.size { undecided.has(candidates[i]) }
       invariant every cell: Cell {
-        if undecided.has(cell) and game.wins_by(cell, moves) {
-          any i in at..candidates.size { candidates[i] == cell }
-        }
+        winning.has(cell) == (undecided.has(cell) and game.wins_by(cell, moves))
       }
 
-      if @solver.defend(attack.after_move(move), moves - 1) is :forced(_) {
-        _ = @confirm(position, move, moves)
-        wins.push(WinningMove { move, moves })
-        undecided = undecided.minus(move)
-      }
+      wins.push(WinningMove { move, moves })
+      (winning, undecided) = (winning.minus(move), undecided.minus(move))
     }
   }
 
@@ -167,45 +176,22 @@ pub fn Analyst.longest_defences(edit self, position: Position, depth: Depth) -> 
   proved require not has_won(position.stones(position.to_move.opponent), position.to_move.opponent)
   claim are_longest_defences(result, position, depth)
 
-  cells = position.empty_cells().list()
+  proof defences_are_exact(position)
+  attack = Attack(position, position.to_move.opponent)
+  var holding = position.empty_cells()
+  if holding.is_empty() { return :delay([], 0) }
 
-  // A stone never hurts its owner, so if a pass would hold out, every move does.
-  threat = @solver.quickest_win(Attack(position, position.to_move.opponent), depth)
-  if threat is none and not cells.is_empty() {
-    proof no_threat_needs_no_defence(position, depth)
-    return :escape(cells)
-  }
+  // A stone never hurts its owner, so every move holds out for as long as a pass would.
+  threat = @judge.fewest_moves(attack, depth) else return :escape(holding.list())
+  for moves in threat..depth + 1 {
+    invariant not holding.is_empty()
+    invariant every cell: Cell { holding.has(cell) == holds_out(position, cell, moves - 1) }
 
-  var escapes = List<Cell>(), longest = List<Cell>(), most_moves = 0
-  for at, cell in cells {
-    invariant 0 <= most_moves <= depth
-    invariant hold_out_among(escapes, cells[..at], position, depth)
-    invariant if escapes.is_empty() { hold_out_among([], cells[..at], position, most_moves) }
-    invariant hold_out_among(longest, cells[..at], position, most_moves - 1)
-      or not escapes.is_empty()
-    invariant at == 0 or longest.size > 0 or not escapes.is_empty()
-    invariant at == 0 or most_moves > 0 or not escapes.is_empty()
-
-    win = @forced_win(position.after(cell), depth) else {
-      escapes.push(cell)
-      continue
-    }
-
-    prove win.moves > 0  // Without this, the last invariant takes a long search.
     proof beaten_stays_beaten(position)
-    prove holds_out(position, cell, win.moves - 1) and not holds_out(position, cell, win.moves)
-    proof one_more_defence([], cells, at, position, win.moves - 1)
-    if win.moves > most_moves { (longest, most_moves) = ([], win.moves) }
-    if win.moves == most_moves { longest.push(cell) }
+    still_holding = @judge.defences(attack, holding, moves)
+    if still_holding.is_empty() { return :delay(holding.list(), moves) }
+    holding = still_holding
   }
 
-  if escapes.is_empty() { :delay(longest, most_moves) } else { :escape(escapes) }
-}
-
-// Every win that's reported goes through here.
-fn Analyst.confirm(edit self, position: Position, move: Cell, moves: Moves) -> ForcedWin {
-  claim result.position == position and result.plan.move == move and result.moves == moves
-
-  plan = write_plan(edit @solver, Attack(position, position.to_move), move, moves)
-  ForcedWin.checked(position, plan, moves) else panic("the search found a win that doesn't hold")
+  :escape(holding.list())
 }

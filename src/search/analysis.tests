@@ -8,6 +8,7 @@ test "a win is reported exactly when the model has one, and is as quick" (seed: 
   var model = Model(position, position.to_move), analyst = Analyst()
   needed = model.moves_to_win(position.to_move)
   expect analyst.forced_win(position, depth)?.moves == (if needed <= depth { needed } else { none })
+  expect analyst.fewest_moves(position, depth) == (if needed <= depth { needed } else { none })
 }
 
 test "the winning moves are the model's, each with its own length" (seed: u32, depth: Depth) {
@@ -38,15 +39,37 @@ test "the longest defences are the model's" (seed: u32, depth: Depth) {
   expect analyst.longest_defences(position, depth) == expected
 }
 
+fn open_position(seed: u32, to_move: Player) -> Position {
+  var rng = random.new(seed), black = Cells.empty(), white = Cells.empty()
+  for cell in 0..121 {
+    match rng.below(5) {
+      0 => black = black.plus(cell)
+      1 => white = white.plus(cell)
+      else => {}
+    }
+  }
+
+  Position(black, white, to_move)
+}
+
+test "the race and the solver agree on an open board" (seed: u32, to_move: Player) {
+  position = open_position(seed, to_move)
+  if position.victory() is not none { return }
+  var racing = Analyst(), solving = Analyst { solver: Solver(), judge: Judge(0) }
+  expect racing.winning_moves(position, 5) == solving.winning_moves(position, 5)
+  expect racing.longest_defences(position, 5) == solving.longest_defences(position, 5)
+}
+
 // Checks that the defences take no more searching than it takes to see that nothing is threatened.
 // Each position that's searched is remembered, so that's the measure of the work.
 fn expect_no_search_without_a_threat(black: Cells, white: Cells, defender: Player, depth: Depth) {
   var plain = Analyst(), defending = Analyst()
-  expect plain.forced_win(Position(black, white, defender.opponent), depth) is none
+  expect plain.fewest_moves(Position(black, white, defender.opponent), depth) is none
 
   position = Position(black, white, defender)
   expect defending.longest_defences(position, depth) == :escape(position.empty_cells().list())
-  expect defending.solver.known.size <= plain.solver.known.size
+  expect defending.judge.racer.remembered <= plain.judge.racer.remembered
+  expect defending.judge.solver.known.size <= plain.judge.solver.known.size
 }
 
 fn cells_named(names: Str) -> Cells {
@@ -65,19 +88,11 @@ test "a quiet position isn't searched again for each defence" {
 }
 
 test "no defence is searched unless there's a threat" (seed: u32, defender: Player) {
-  var rng = random.new(seed), black = Cells.empty(), white = Cells.empty(), analyst = Analyst()
-  for cell in 0..121 {
-    match rng.below(5) {
-      0 => black = black.plus(cell)
-      1 => white = white.plus(cell)
-      else => {}
-    }
-  }
-
-  passed = Position(black, white, defender.opponent)
+  passed = open_position(seed, defender.opponent)
   if passed.victory() is not none { return }
+  var analyst = Analyst()
   for depth in 1..=5 {
     if analyst.forced_win(passed, depth) is not none { return }
-    expect_no_search_without_a_threat(black, white, defender, depth)
+    expect_no_search_without_a_threat(passed.stones(:black), passed.stones(:white), defender, depth)
   }
 }

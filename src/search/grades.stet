@@ -68,9 +68,9 @@ pub fn grade_stone(edit analyst: Analyst, position: Position, cell: Cell, depth:
   proved require not position.is_over() and position.empty_cells().has(cell)
   claim has_grade(position, cell, result, depth)
 
-  if analyst.win_by(position, cell, depth) is some(win) { return :wins(win.moves) }
-  loss = analyst.forced_win(position.after(cell), depth) else return :undecided
-  :loses(loss.moves)
+  if analyst.fewest_moves_by(position, cell, depth) is some(moves) { return :wins(moves) }
+  loss = analyst.fewest_moves(position.after(cell), depth) else return :undecided
+  :loses(loss)
 }
 
 // Returns the best cells, if they're better than a stone that was played with this grade.
@@ -86,8 +86,8 @@ pub fn better_than(
   claim if result is some(best) { is_best(best, position, depth) }
 
   proof more_time_spoils_no_win(position, depth)
-  if analyst.forced_win(position, depth) is some(quickest) {
-    if played == :wins(quickest.moves) { return none }
+  if analyst.fewest_moves(position, depth) is some(quickest) {
+    if played == :wins(quickest) { return none }
     return quickest_wins(edit analyst, position, depth)
   }
 
@@ -103,9 +103,9 @@ pub fn quickest_wins(edit analyst: Analyst, position: Position, depth: Depth) ->
   claim if result is some(best) { is_best(best, position, depth) and best.grade is :wins(_) }
 
   proof more_time_spoils_no_win(position, depth)
-  quickest = try analyst.forced_win(position, depth)
-  wins = analyst.winning_moves(position, quickest.moves)
-  Best { grade: :wins(quickest.moves), cells: Cells.of(wins.map(win => win.move)) }
+  quickest = try analyst.fewest_moves(position, depth)
+  wins = analyst.winning_moves(position, quickest)
+  Best { grade: :wins(quickest), cells: Cells.of(wins.map(win => win.move)) }
 }
 
 // Returns the best cells for a side that has no win.

@@ -19,11 +19,11 @@ import ./solver { Solver }
 
 // A game seldom has more than a few thousand. A diagram with long rows of stones can have millions,
 // and then the solver is usually quicker.
-internal const most_routes_to_list = 10_000
+const most_routes_to_list = 10_000
 
 internal type Judge { pub readonly racer: Racer, pub readonly solver: Solver, most_routes: Int }
 
-internal fn Judge.new(most_routes: Int) -> Judge {
+internal fn Judge.new(most_routes: Int = most_routes_to_list) -> Judge {
   Judge { racer: Racer(), solver: Solver(), most_routes }
 }
 

@@ -4,7 +4,7 @@
 // if the defender held every other cell, so only the defences inside a zone have to be tried.
 //
 // The claims here say that no win is missed. They assume nothing about zones, since skipping a
-// defence can only lead to a false win, which plans.stet would refuse.
+// defence can only lead to a false win, which plans.stet or judge.stet would refuse.
 
 part proofs/solver
 

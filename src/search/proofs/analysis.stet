@@ -1,20 +1,59 @@
 // Why the search's claims about an attack carry over to the game.
 part of analysis
 
-proof fn search_sees_every_win(position: Position) {
+proof fn search_is_exact(position: Position) {
   spec game = game_at(position)
   spec attack = Attack(position, position.to_move)
-  claim every moves in 0..=max_depth {
-    every move: Cell {
-      if game.wins_by(move, moves) { attack.connects_by(move, moves) }
-    }
-  } by {
-    attack_wins_too(game, attack, move, moves)
-  }
+
+  require not attack.has_connected()
 
   claim every moves in 0..=max_depth {
-    if game.can_win(moves) { attack.can_connect(moves) }
+    every move: Cell { game.wins_by(move, moves) == attack.connects_by(move, moves) }
+  } by {
+    if game.wins_by(move, moves) { attack_wins_too(game, attack, move, moves) }
+    if attack.connects_by(move, moves) { game_is_won_too(game, attack, move, moves) }
   }
+
+  claim every moves in 0..=max_depth { game.can_win(moves) == attack.can_connect(moves) }
+}
+
+// The attacker's chain shuts out the defender, who can't have connected first.
+proof fn game_is_won_too(game: Game, attack: Attack, move: Cell, moves: Int) {
+  require attack.player == game.attacker, attack.stones == game.own
+  require every cell: Cell {
+    (if attack.empty.has(cell) { game.is_empty(cell) })
+      and not (game.own.has(cell) and game.theirs.has(cell))
+  }
+
+  require attack.connects_by(move, moves)
+  claim game.wins_by(move, moves)
+  decreases moves
+
+  next = game.after_move(move)
+  moved = attack.after_move(move)
+  if moved.has_connected() {
+    only_one_player_connects(next.own, next.theirs, next.attacker)
+    prove next.has_no_defence(moves - 1)
+    return
+  }
+
+  prove moved.is_unstoppable(moves - 1)
+  prove moved.after_defence(move).can_connect(moves - 1)
+  prove any cell: Cell { next.is_empty(cell) }
+  prove every defence: Cell {
+    if next.is_empty(defence) { next.after_defence(defence).can_win(moves - 1) }
+  } by {
+    prove moved.after_defence(defence).can_connect(moves - 1)
+    prove every reply: Cell {
+      if moved.after_defence(defence).connects_by(reply, moves - 1) {
+        next.after_defence(defence).wins_by(reply, moves - 1)
+      }
+    } by {
+      game_is_won_too(next.after_defence(defence), moved.after_defence(defence), reply, moves - 1)
+    }
+  }
+
+  prove next.has_no_defence(moves - 1)
 }
 
 proof fn attack_wins_too(game: Game, attack: Attack, move: Cell, moves: Int) {
@@ -83,26 +122,30 @@ spec fn are_decided(wins: [WinningMove], undecided: Cells, position: Position, l
     }
 }
 
-proof fn no_threat_needs_no_defence(position: Position, depth: Depth) {
+proof fn defences_are_exact(position: Position) {
   spec attack = Attack(position, position.to_move.opponent)
 
-  require not attack.can_connect(depth)
+  require not attack.has_connected()
 
   claim every cell: Cell {
-    holds_out(position, cell, depth) == position.empty_cells().has(cell)
-  } by {
-    if position.empty_cells().has(cell) {
-      next = position.after(cell)
-      defended = Attack(next, next.to_move)
-      search_sees_every_win(next)
-      prove every path: List<Cell> {
-        if defended.is_route(path, depth) { keeps_route(defended, attack, path) }
-      } by {
-        prove every step in path { defended.stones.union(defended.empty).has(step) }
-      }
-
-      win_carries_over(defended, depth, attack, depth)
+    every moves in 0..=max_depth {
+      holds_out(position, cell, moves)
+        == (attack.empty.has(cell) and not attack.after_defence(cell).can_connect(moves))
     }
+  } by {
+    if attack.empty.has(cell) {
+      next = position.after(cell)
+      prove Attack(next, next.to_move) == attack.after_defence(cell)
+      search_is_exact(next)
+    }
+  }
+
+  claim every cell: Cell {
+    every moves in 0..=max_depth {
+      if attack.after_defence(cell).can_connect(moves) { attack.can_connect(moves) }
+    }
+  } by {
+    more_room_still_wins(attack.after_defence(cell), attack, moves)
   }
 }
 
@@ -115,24 +158,5 @@ proof fn beaten_stays_beaten(position: Position) {
     }
   } by {
     more_moves_are_enough(game_at(position.after(cell)), limit)
-  }
-}
-
-spec fn hold_out_among(found: [Cell], tried: [Cell], position: Position, moves: Int) -> Bool {
-  is_in_reading_order(found) and every cell: Cell {
-    found.has(cell) == (tried.has(cell) and holds_out(position, cell, moves))
-  }
-}
-
-proof fn one_more_defence(found: [Cell], cells: [Cell], at: Int, position: Position, moves: Int) {
-  require is_in_reading_order(cells), 0 <= at < cells.size
-
-  spec more = if holds_out(position, cells[at], moves) { found + [cells[at]] } else { found }
-  claim if hold_out_among(found, cells[..at], position, moves) {
-    hold_out_among(more, cells[..at + 1], position, moves)
-  }
-
-  if hold_out_among(found, cells[..at], position, moves) {
-    prove every cell in found { cells[..at].has(cell) and cell < cells[at] }
   }
 }
