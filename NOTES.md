@@ -1,14 +1,7 @@
 # Notes
 
 ## Open questions about the spec
-- **May two bridges of a "joined by bridges" chain share a carrier?** The ticket only asks that the
-  carriers are empty. But a stone in a shared carrier attacks both bridges, and only one can be
-  saved, so "wins within N moves" could be false, against rule 3. So they may not, as in the
-  solutions: the line shows the fewest bridges that share none, or isn't printed. That's so even on
-  the player's own turn, when they might take the shared cell first, since the bridges that are
-  listed still wouldn't answer a stone there. The search finds such a win, if it's within the depth.
-
-The owner has settled seven earlier questions, which are listed at the end.
+None. The owner has settled nine earlier questions, which are listed at the end.
 
 ## Rules that must always hold
 1. I'm told that a player has won exactly when one chain of their stones touches both of their
@@ -82,3 +75,6 @@ The owner has settled seven earlier questions, which are listed at the end.
   defence has left a win in one move elsewhere.
 - **A puzzle is sound even if its only solution is quicker than the depth.** The exit code is 0, and
   the answer says how quick it is.
+- **Two bridges of a "joined by bridges" chain may not share a carrier,** on either turn. The line
+  shows the fewest bridges that share none, or isn't printed.
+- **A solution is printed whole,** though it can pass a million lines at depth 9.

@@ -49,9 +49,17 @@ For `--review` and `--before`, moves are counted one at a time from 1, whatever 
 
 The exit code is 1 if `--puzzle` finds no solution or several, 2 for a bad position or option, 3 if the output couldn't be written, and otherwise 0.
 
-On 60 game-like positions, a search to depth 7 took at most 0.3 seconds, and to depth 9 at most 25, though others have taken over half a minute. `--moves` and `--puzzle` have to settle every cell, and took up to 3 seconds at depth 7, a minute at depth 8 and longer at depth 9. `--defences` also tries every cell if there's a threat, and can take over a minute at depth 9. The solution of a deep win can have thousands of lines.
+These times were measured on 300 positions from generated games, and on 1,000 such games of up to 60 moves, of which 100 were reviewed at depth 9.
 
-On about 300 generated games of up to 70 moves, `--review` at depth 7 typically took under a second, and at most about 30. Each further move of depth takes several times as long, so depth 9 can take minutes.
+| Question | Typical at depth 7 | Slowest at depth 7 | Typical at depth 9 | Slowest at depth 9 |
+|-|-|-|-|-|
+| A solution | under 0.01 s | 0.1 s | 0.01 s | 52 s |
+| `--moves`, `--puzzle` or `--defences` | under 0.01 s | under 0.1 s | 0.01 s | 4 s |
+| `--review` | 0.02 s | 0.6 s | 3 s | 42 s |
+
+Rare games take longer. A search for the slowest review of 60 moves at depth 7 found one of 10 seconds. A list at depth 9 can take minutes on a diagram where one side has far more stones than the other.
+
+Lists, puzzle verdicts and reviews took at most 180 MB on those games, and 300 MB on such diagrams. A solution is printed whole, and can pass a million lines at depth 9. One of 1,172,371 lines, or 58 MB, took 260 MB of memory.
 
 ## Joined by bridges
 A player is joined by bridges when their stones lead from one of their edges to the other, by stones that touch and by bridges whose carriers are empty. A bridge from the second line to their own edge counts. Until the game is won, one more line says so:
@@ -115,10 +123,11 @@ Apart from the line about bridges, every answer goes by the depth. A win that ta
 - No stone has two grades, so none is both a win and a loss.
 
 **Checked on every run, by a check that's proved right.** If one of these ever failed its check, the program would stop rather than print it.
-- Each forced win answers every legal defence, and connects before the opponent, within the moves that it states. It relies on a bridge only while both carriers are empty, and only if they join the two ends that it names. That goes for the wins behind `--puzzle`, `--moves`, `--defences` and `--review` too.
+- Each printed solution answers every legal defence, and connects before the opponent, within the moves that it states. It relies on a bridge only while both carriers are empty, and only if they join the two ends that it names.
+- The wins behind `--puzzle`, `--moves`, `--defences` and `--review` answer every legal defence too. They're found by a race to fill one of a list of routes across the board. The race is proved right, and each route is checked to connect. Where there are too many routes to list, a win is found another way, and checked by a race.
 - Each chain in a "joined by bridges" line leads from edge to edge in the order that's listed, and its carriers are empty and unshared. Whoever is to move, it wins against every legal defence within as many moves as it has bridges. The other player has no forced win at any depth.
 
-**Proved, with the help of the check of forced wins:**
+**Proved, with the help of those checks:**
 - A puzzle passes exactly when nobody has won and just one first move wins.
 - A list of defences has all those that hold out longest, and no others.
 - In a review, every grade is right, with the fewest moves.
@@ -127,10 +136,11 @@ Apart from the line about bridges, every answer goes by the depth. A win that ta
 - A review's last line names the player whom the last stone's grade favors, if any, and the earliest stone from which every grade does.
 
 **Only tested:**
-- That each win that the search finds passes its check, so that the program doesn't stop.
+- That each win and route that the search finds passes its check, so that the program doesn't stop.
+- Time and memory. Lists and reviews of 12 generated games at depth 9 have to need under 1 GB, and 22 reviews of hard games at depth 7 under 30 seconds each.
 - That a player who is joined by bridges is always found, that the chain has the fewest bridges, and that it always passes its check. The printed line is compared with an independent model's on 2,000 generated diagrams and a chain of 22 bridges, and across the options on about 80 game positions.
 - That a swap could never stop a forced win. The proofs don't count it as a defence. From each of the 121 openings, no chain can be finished within 9 moves.
-- Reading the text. Generated diagrams and move lists, in a mix of the styles above, are compared with the stones that they were written from, and ones with a bad row or word, or with numbered moves that are lost or out of order, have to be refused.
+- Reading the text. Generated diagrams and move lists, in a mix of the styles above, are compared with the stones that they were written from, and ones with a bad row or word, or with numbered moves that are lost or out of order, have to be refused. A bad row has to be blamed on its own line, and a diagram refused exactly if six or more rows step left. The numbers of a four-move record are tried in every combination from 1 to 3, with and without dots.
 - Putting the answers into words, and the exit codes. Printed solutions of every length from 1 to 9 are read back and checked against every defence, along with their lists of bridges. The printed lists and verdicts are compared with an independent player's, up to depth 4. That includes which first moves `--defences` gives the answers to. Printed reviews are compared with that player's up to depth 3, and one of 60 moves with what `--before` says of each position at depth 7.
 - Acting on the options: the default depth, the refusals, and that `--before` answers as the shortened record would.
 
@@ -139,6 +149,6 @@ Apart from the line about bridges, every answer goes by the depth. A win that ta
 |-|-|
 | src/geometry | Cells, 121-bit bitboards, flood fill and bridges |
 | src/notation | Move lists and diagrams, and the record of a game |
-| src/search | The search, the checks of its plans and of chains of bridges, and the grades of stones. The rules of the game that the proofs go by are in plans.stet |
+| src/search | The search for a solution (solver.stet), the quicker one behind lists and reviews (judge.stet), the checks of plans and of chains of bridges, and the grades of stones. The rules of the game that the proofs go by are in plans.stet |
 | src/search/proofs | The lemmas behind the search's claims |
 | src | The command, the review of a game, and their wording |
