@@ -73,6 +73,32 @@ test "a finished game shows its winner and the chain" with scenarios {
   })
 }
 
+test "a finished game gets no verdict or list, and fails as a puzzle" with scenarios {
+  game = "a2 a6 b2 b6 c2 c6 d2 d6 e2 e6 f2 f6 g2 g6 h2 h6 i2 i6 j2 j6 k2 k6 resign"
+  expected = """
+      a b c d e f g h i j k
+     1 . . . . . . . . . . .
+      2 x x x x x x x x x x x
+       3 . . . . . . . . . . .
+        4 . . . . . . . . . . .
+         5 . . . . . . . . . . .
+          6 O O O O O O O O O O O
+           7 . . . . . . . . . . .
+            8 . . . . . . . . . . .
+             9 . . . . . . . . . . .
+             10 . . . . . . . . . . .
+              11 . . . . . . . . . . .
+
+    White has won.
+    Chain: a6 b6 c6 d6 e6 f6 g6 h6 i6 j6 k6
+
+    """
+  with_tool(() => {
+    expect run_command("--puzzle --moves", input: game)
+      == CommandResult { exit_code: 1, stdout: expected }
+  })
+}
+
 test "a win by bridges has a reply to a stone in each carrier" with scenarios {
   expected = """
     White wins in 3 moves, starting with b7.
@@ -169,6 +195,29 @@ test "otherwise the defences are those of the side to move" with scenarios {
       == "White stops Black from winning within 4 moves by: d1 e1 f1 g1 d2 e2 f2 d3 b11"
     expect answer("--defences", "f6")
       == "Whatever White plays, Black has no forced win within 3 moves."
+  })
+}
+
+test "a verdict, the winning moves and the defences are printed in that order" with scenarios {
+  game = "i3 h5 k4 i4 g5 e8 g6 g7 f7 j4 f8 e9 f9 h4 g4 j10 h3 k9 e10 d11 e11 k1 b5 j1 h1 h2 k2 a3 "
+    + "i2 i1 g2 g3 f3 f4 e5 e4 e3 d4 c5 c4 c3 c10 b4 d5 c6 d3 c2 b1 d6 c1"
+  expected = """
+    The puzzle has more than one solution. Black has 2 winning moves within 3 moves:
+      in 3 moves: d1 f5
+
+    Black has 2 winning moves within 3 moves:
+      in 3 moves: d1 f5
+
+    Black wins in 3 moves, starting with d1.
+    White holds out longest by: f5
+    Black then needs 2 moves.
+
+    Black wins in 3 moves, starting with f5.
+    White holds out longest by: d1
+    Black then needs 2 moves.
+    """
+  with_tool(() => {
+    expect answer("--defences --moves --puzzle", game, exit_code: 1) == expected
   })
 }
 

@@ -42,6 +42,11 @@ test "moves may follow a diagram, even the swap" {
   expect read_position(diagram_with(["..X........"]) + "swap") == read_position("c1 swap")
 }
 
+test "numbered moves after a diagram may begin with the swap, and end with a spare number" {
+  diagram = diagram_with(["...........", "..X........"])
+  expect read_position(diagram + "2. SWAP; 3. F6; 4.") == read_position("c2 swap f6")
+}
+
 test "a diagram that doesn't fit the board is refused" {
   empty = diagram_with(["..........."])
   expect read_position(diagram_with([".........."])) fails :at_line(1, :wrong_row_length(10))
@@ -183,6 +188,12 @@ test "a diagram is refused exactly if six or more rows begin left of the row abo
   }
 }
 
+test "a fault in a row is reported ahead of a wrong lean" {
+  var rows = List.filled_by(11, row => " ".repeat(10 - row) + ". . . . . . . . . . .")
+  rows[8] = "  . . . . . . . . . ."
+  expect read_position(rows.join("\n")) fails :at_line(9, :wrong_row_length(10))
+}
+
 fn blamed_line(text: Str) -> Int? {
   _ = read_position(text) catch :at_line(number, _) { return number }
   none
@@ -229,6 +240,10 @@ test "moves that could be a very short row are still read as moves" {
   moves = each("b1\nb2", "1. b1\n2. b2", "1.\nb1\n2.\nb2", "1.B1\n2.B2")
   expect read_position(each("", diagram_with(["..........."])) + moves) == read_position("b1 b2")
   expect read_position("...........\n".repeat(10) + moves) fails :at_line(10, :too_few_rows(10))
+}
+
+test "a line that could be a move or the row that's due is taken for the row" {
+  expect read_position("1...........1\n2.B2\n") fails :at_line(2, :wrong_row_length(2))
 }
 
 test "a mistyped move isn't taken for a row" {
@@ -375,6 +390,19 @@ test "a record is read exactly when its numbers all come from one way of countin
       expect read_position(text) == position
     }
   }
+}
+
+test "with Black to move, pairs may start with White's move only if Black's has no number" {
+  diagram = draw(read_position("c2 f6"))
+  expect read_position(diagram + "e7 9. g5 h4 10. i3") == read_position("c2 f6 e7 g5 h4 i3")
+  expect read_position(diagram + "8. e7\n9. g5 h4\n10. i3") fails :at_line(
+    16,
+    :wrong_move_number(10),
+  )
+}
+
+test "dots that end a record are blamed on their number's line" {
+  expect read_position("1. f6\n1.\n...\n") fails :at_line(2, :misplaced_dots(1))
 }
 
 test "a wrong number is blamed on its own line" {
