@@ -6,7 +6,7 @@ import geometry/positions { Position }
 import notation/reader { read_record }
 import notation/record { Record }
 import search/analysis { Analyst, Depth }
-import search/plans { game_at }
+import search/rules { game_at }
 import ./report
 import ./review { review_game }
 

@@ -11,7 +11,8 @@ import search/analysis {
 }
 import search/grades { Grade }
 import search/joins { Join, find_join }
-import search/plans { ForcedWin, game_at }
+import search/plans { ForcedWin }
+import search/rules { game_at }
 import ./review { Review, Verdict, is_right_review }
 import ./solution
 

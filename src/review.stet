@@ -5,7 +5,7 @@ import search/analysis { Analyst, Depth }
 import search/grades {
   Best, Grade, better_than, can_be_bettered, grade_stone, has_grade, is_best, quickest_wins,
 }
-import search/plans { game_at }
+import search/rules { game_at }
 
 // A move is a mistake if it has `better` cells.
 pub type Verdict =

@@ -145,3 +145,15 @@ pub proof fn flood_finds_a_win(flooded: Cells, stones: Cells, player: Player) {
     no_chain_leaves(flooded, stones, path, path.size - 1)
   }
 }
+
+pub proof fn more_stones_still_win(fewer: Cells, more: Cells, player: Player) {
+  require every cell: Cell {
+    if fewer.has(cell) { more.has(cell) }
+  }
+
+  claim if has_won(fewer, player) { has_won(more, player) }
+
+  prove every path: List<Cell> {
+    if is_winning_chain(path, fewer, player) { is_winning_chain(path, more, player) }
+  }
+}

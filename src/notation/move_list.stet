@@ -8,7 +8,7 @@ import ./reader { Line, Unreadable }
 import ./record { Move, Turn }
 
 // A game that's being replayed from its record.
-internal type Game {
+internal type Replay {
   pub readonly position: Position,
   pub readonly turns: List<Turn> = [],
   numbering: Numbering,
@@ -42,16 +42,16 @@ internal fn is_only_numbering(line: Line) -> Bool {
   split_words([line]).all(word => word.name.is_empty())
 }
 
-internal fn Game.from_opening() -> Game {
-  Game { position: Position.opening(), numbering: Numbering.from_opening() }
+internal fn Replay.from_opening() -> Replay {
+  Replay { position: Position.opening(), numbering: Numbering.from_opening() }
 }
 
-internal fn Game.from_diagram(position: Position) -> Game {
-  Game { position, numbering: Numbering.from_diagram(position.to_move) }
+internal fn Replay.from_diagram(position: Position) -> Replay {
+  Replay { position, numbering: Numbering.from_diagram(position.to_move) }
 }
 
 // Plays each move of a move list.
-internal fn Game.play_lines(edit self, lines: [Line]) {
+internal fn Replay.play_lines(edit self, lines: [Line]) {
   words = split_words(lines)
   for word in words {
     @play_word(word) catch problem { fail Unreadable.at_line(word.line, problem) }
@@ -63,7 +63,7 @@ internal fn Game.play_lines(edit self, lines: [Line]) {
   }
 }
 
-fn Game.play_word(edit self, word: Word) {
+fn Replay.play_word(edit self, word: Word) {
   if word.number is some(number) {
     @numbering.add_number(number, word.has_dots)
   } else if word.has_dots {
@@ -76,7 +76,7 @@ fn Game.play_word(edit self, word: Word) {
 }
 
 // Nothing may follow a resignation, and only a resignation may follow a win.
-spec fn Game.allows(self, move: Move) -> Bool {
+spec fn Replay.allows(self, move: Move) -> Bool {
   is_open = not @position.is_over()
   not @has_resigned and match move {
     :stone(cell) => is_open and @position.empty_cells().has(cell)
@@ -85,18 +85,18 @@ spec fn Game.allows(self, move: Move) -> Bool {
   }
 }
 
-fn Game.play(edit self, move: Move) {
+fn Replay.play(edit self, move: Move) {
   claim succeeds == (old self).allows(move)
   claim if succeeds { @turns == old @turns + [Turn(old @position, move)] }
 
   claim if succeeds {
     match move {
       :stone(cell) => self
-        == Game { ..old self, turns: @turns, position: (old @position).after(cell) }
+        == Replay { ..old self, turns: @turns, position: (old @position).after(cell) }
       :swap_pieces =>
         @position == (old @position).after_swap() and @has_swapped and not @has_resigned
-      :swap_sides => self == Game { ..old self, turns: @turns, has_swapped: true }
-      :resign => self == Game { ..old self, turns: @turns, has_resigned: true }
+      :swap_sides => self == Replay { ..old self, turns: @turns, has_swapped: true }
+      :resign => self == Replay { ..old self, turns: @turns, has_resigned: true }
     }
   }
 

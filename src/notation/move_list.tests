@@ -2,7 +2,7 @@ import ./names { cell_names }
 
 // Returns Black's stones, White's stones and the side to move.
 fn replay(line: Str) -> Text {
-  var game = Game.from_opening()
+  var game = Replay.from_opening()
   game.play_lines([Line { number: 1, indent: 0, text: line }]) catch :at_line(_, problem) {
     fail problem
   }

@@ -3,7 +3,7 @@ pub module
 
 import geometry/grid { side }
 import ./diagram { Diagram, could_be_row, is_surely_a_row }
-import ./move_list { Game, begins_with_a_move, is_only_numbering, looks_like_moves }
+import ./move_list { Replay, begins_with_a_move, is_only_numbering, looks_like_moves }
 import ./problems { Problem }
 import ./record { Record }
 
@@ -25,9 +25,9 @@ pub fn read_record(text: Str) -> Record fails Unreadable {
   if lines.is_empty() { fail Unreadable.no_position }
 
   moves_start = diagram_size(lines)
-  var game = starting_game(lines[..moves_start])
-  game.play_lines(lines[moves_start..])
-  Record { turns: game.turns, final_position: game.position }
+  var replay = start_replay(lines[..moves_start])
+  replay.play_lines(lines[moves_start..])
+  Record { turns: replay.turns, final_position: replay.position }
 }
 
 // Returns how many lines come before the move list.
@@ -57,8 +57,8 @@ fn diagram_size(lines: [Line]) -> Int {
   lines.size
 }
 
-fn starting_game(diagram_lines: [Line]) -> Game {
-  last = diagram_lines.last() else return Game.from_opening()
+fn start_replay(diagram_lines: [Line]) -> Replay {
+  last = diagram_lines.last() else return Replay.from_opening()
   var diagram = Diagram()
   for line in diagram_lines {
     diagram.add_line(line) catch problem { fail Unreadable.at_line(line.number, problem) }
@@ -66,7 +66,7 @@ fn starting_game(diagram_lines: [Line]) -> Game {
 
   position = diagram.position() catch problem { fail Unreadable.at_line(last.number, problem) }
   if diagram.start_of_wrong_lean() is some(number) { fail Unreadable.at_line(number, :wrong_lean) }
-  Game.from_diagram(position)
+  Replay.from_diagram(position)
 }
 
 // CR LF comes first, so that it stays one break.

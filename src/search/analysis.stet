@@ -11,7 +11,8 @@ import geometry/positions { Position }
 import ./attacks { Attack, max_depth, more_room_still_wins }
 import ./judge { Judge }
 import ./planner { write_plan }
-import ./plans { ForcedWin, Game, game_at, more_moves_are_enough }
+import ./plans { ForcedWin }
+import ./rules { Game, game_at, more_moves_are_enough }
 import ./solver { Solver }
 
 // The most moves that the winner may take.

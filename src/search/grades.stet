@@ -8,7 +8,7 @@ import geometry/grid { Cell, Player }
 import geometry/positions { Position }
 import ./analysis { Analyst, Depth, holds_out }
 import ./attacks { max_depth }
-import ./plans { game_at, more_moves_are_enough, only_one_side_wins }
+import ./rules { game_at, more_moves_are_enough, only_one_side_wins }
 
 // What a stone does for the side that plays it, best first. A win counts the stone itself, and a
 // loss counts the opponent's moves after it.

@@ -8,15 +8,18 @@ part proofs/joins
 
 import geometry/bitboard { Cells }
 import geometry/bridges { Bridge, End, fewest_bridges_across }
-import geometry/chains { chain_between, has_won, is_chain, is_winning_chain, leads_between }
+import geometry/chains {
+  chain_between, has_won, is_chain, is_winning_chain, leads_between, more_stones_still_win,
+}
 import geometry/crossing { only_one_player_connects }
 import geometry/grid { Cell, Player, cell_count, is_on_edge, touches }
 import geometry/positions { Position }
 import ./attacks { has_no_repeats }
 import ./plans {
-  Game, are_apart, are_safe_together, bridges_leave_no_defence, carries, fillings_win,
-  more_stones_still_win, only_one_side_wins, pairing_wins,
+  are_apart, are_safe_together, bridges_leave_no_defence, carries, fillings_win, is_safe_in,
+  pairing_wins, sequel_wins,
 }
+import ./rules { Game, game_of, only_one_side_wins }
 
 // The player wins in as many moves as there are bridges.
 pub type Join {
@@ -27,22 +30,18 @@ pub type Join {
   claim @bridges.size > 0 and is_chain_of_bridges(@bridges, game_of(@player, @position))
 
   // The rule for bridges answers every defence, and it doesn't matter whose turn it is.
-  claim game_of(@player, @position).sequel_wins(:fill(@bridges), @bridges.size)
+  claim sequel_wins(game_of(@player, @position), :fill(@bridges), @bridges.size)
   claim game_of(@player, @position).has_no_defence(@bridges.size)
   claim game_of(@player, @position).can_win(@bridges.size)
 
   // The other player is never also shown a win, at any depth.
   claim every moves: Int { not game_of(@player.opponent, @position).can_win(moves) }
 
-spec fn game_of(attacker: Player, position: Position) -> Game {
-  Game { attacker, own: position.stones(attacker), theirs: position.stones(attacker.opponent) }
-}
-
 // The bridges are safe, share no carrier, and lead in this order from the first edge to the last.
 spec fn is_chain_of_bridges(bridges: [Bridge], game: Game) -> Bool {
   are_apart(bridges)
     and (every bridge in bridges {
-      game.is_safe(bridge) and bridge.joins_its_ends(game.own, game.attacker)
+      is_safe_in(game, bridge) and bridge.joins_its_ends(game.own, game.attacker)
     })
     and leads_across(:edge(game.attacker.first_edge), bridges, game.own, game.attacker)
 }

@@ -6,11 +6,10 @@
 part proofs/judge
 
 import geometry/bitboard { Cells }
-import geometry/chains { has_won }
+import geometry/chains { has_won, more_stones_still_win }
 import geometry/grid { Cell }
 import ./analysis { Depth }
 import ./attacks { Attack, more_room_still_wins, was_a_route, win_needs_a_route }
-import ./plans { more_stones_still_win }
 import ./races { Racer, can_fill, fills_by, has_filled, will_fill }
 import ./route_lists {
   are_all_winning, are_the_routes, has_one_along, list_routes, stand_for_every_route,

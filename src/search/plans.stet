@@ -6,9 +6,10 @@ part proofs/plans
 
 import geometry/bitboard { Cells }
 import geometry/bridges { Bridge }
-import geometry/chains { has_won, is_winning_chain, winning_chain }
+import geometry/chains { has_won, more_stones_still_win, winning_chain }
 import geometry/grid { Cell, Player }
 import geometry/positions { Position }
+import ./rules { Game, game_at }
 
 pub data Plan { move: Cell, then: Sequel }
 
@@ -28,7 +29,7 @@ pub type ForcedWin {
   pub readonly plan: Plan,
   pub readonly moves: Int,
 }
-  claim game_at(@position).plan_wins(@plan, @moves)
+  claim plan_wins(game_at(@position), @plan, @moves)
   claim game_at(@position).wins_by(@plan.move, @moves)
 
 // Returns none if the plan doesn't pass the check.
@@ -44,7 +45,7 @@ internal fn ForcedWin.checked(position: Position, take plan: Plan, moves: Int) -
 // Returns the plan's sequel with a reply to each defence, even if they all follow from the rule for
 // bridges.
 pub fn ForcedWin.first_replies(self) -> Sequel {
-  claim game_at(@position).after_move(@plan.move).sequel_wins(result, @moves - 1)
+  claim sequel_wins(game_at(@position).after_move(@plan.move), result, @moves - 1)
 
   :fill(bridges) = @plan.then else return @plan.then
   if bridges.is_empty() { return @plan.then }
@@ -52,7 +53,7 @@ pub fn ForcedWin.first_replies(self) -> Sequel {
   spec game = game_at(@position).after_move(@plan.move)
   var replies = List<Reply>()
   for at, bridge in bridges {
-    invariant every reply in replies { game.reply_wins(reply, @moves - 1) }
+    invariant every reply in replies { reply_wins(game, reply, @moves - 1) }
     invariant every i in 0..at {
       every cell: Cell {
         if carries(bridges[i], cell) {
@@ -70,7 +71,7 @@ pub fn ForcedWin.first_replies(self) -> Sequel {
 
   otherwise = filling(bridges, 0, bridges[0].carriers.0)
   prove every defence: Cell {
-    if game.is_empty(defence) { game.is_answered(defence, replies, otherwise, @moves - 1) }
+    if game.is_empty(defence) { is_answered(game, defence, replies, otherwise, @moves - 1) }
   } by {
     if replies.all(reply => not reply.defences.has(defence)) {
       filling_wins(game, bridges, 0, defence, bridges[0].carriers.0, @moves - 1)
@@ -90,78 +91,33 @@ fn filling(bridges: [Bridge], at: Size, carrier: Cell) -> Plan {
   Plan { move: carrier, then: :fill(others) }
 }
 
-// The game as its rules give it, which is what the claims below are about.
-pub spec data Game { attacker: Player, own: Cells, theirs: Cells }
-
-pub spec fn game_at(position: Position) -> Game {
-  attacker = position.to_move
-  Game { attacker, own: position.stones(attacker), theirs: position.stones(attacker.opponent) }
-}
-
-pub spec fn Game.is_empty(self, cell: Cell) -> Bool { not @own.has(cell) and not @theirs.has(cell) }
-pub spec fn Game.after_move(self, cell: Cell) -> Game { Game { ..self, own: @own.plus(cell) } }
-
-pub spec fn Game.after_defence(self, cell: Cell) -> Game {
-  Game { ..self, theirs: @theirs.plus(cell) }
-}
-
-// Stones are never removed, so a defender who has no chain now didn't get there first.
-pub spec fn Game.is_won(self) -> Bool {
-  has_won(@own, @attacker) and not has_won(@theirs, @attacker.opponent)
-}
-
-// The attacker is to move, and can force a win in at most `moves`. Either side may play anywhere.
-pub spec fn Game.can_win(self, moves: Int) -> Bool {
-  decreases (max(moves, 0), 1)
-
-  any move: Cell { @wins_by(move, moves) }
-}
-
-pub spec fn Game.wins_by(self, move: Cell, moves: Int) -> Bool {
-  decreases (max(moves, 0), 0)
-
-  moves > 0 and @is_empty(move) and @after_move(move).has_no_defence(moves - 1)
-}
-
-pub spec fn Game.is_only_solution(self, move: Cell, moves: Int) -> Bool {
-  every first: Cell { @wins_by(first, moves) == (first == move) }
-}
-
-// The defender is to move, and has lost, or will within `moves` whatever they play.
-pub spec fn Game.has_no_defence(self, moves: Int) -> Bool {
-  decreases (max(moves, 0), 2)
-
-  if @is_won() { return true }
-  (any cell: Cell { @is_empty(cell) }) and every defence: Cell {
-    if @is_empty(defence) { @after_defence(defence).can_win(moves) }
-  }
-}
-
 // The attacker is to move, and wins in at most `moves` by following the plan.
-pub spec fn Game.plan_wins(self, plan: Plan, moves: Int) -> Bool {
+pub spec fn plan_wins(game: Game, plan: Plan, moves: Int) -> Bool {
   decreases (max(moves, 0), 0)
 
-  moves > 0 and @is_empty(plan.move) and @after_move(plan.move).sequel_wins(plan.then, moves - 1)
+  moves > 0
+    and game.is_empty(plan.move)
+    and sequel_wins(game.after_move(plan.move), plan.then, moves - 1)
 }
 
 // The defender is to move, and loses to the sequel whatever they play.
-pub spec fn Game.sequel_wins(self, sequel: Sequel, moves: Int) -> Bool {
+pub spec fn sequel_wins(game: Game, sequel: Sequel, moves: Int) -> Bool {
   decreases (max(moves, 0), 2)
 
   match sequel {
     :fill(bridges) => bridges.size <= moves
-      and (every bridge in bridges { bridge.joins_its_ends(@own, @attacker) })
-      and @bridges_win(bridges)
+      and (every bridge in bridges { bridge.joins_its_ends(game.own, game.attacker) })
+      and bridges_win(game, bridges)
     :answer(replies, otherwise) => {
-      @is_empty(otherwise.move) and every defence: Cell {
-        if @is_empty(defence) { @is_answered(defence, replies, otherwise, moves) }
+      game.is_empty(otherwise.move) and every defence: Cell {
+        if game.is_empty(defence) { is_answered(game, defence, replies, otherwise, moves) }
       }
     }
   }
 }
 
-pub spec fn Game.is_answered(
-  self,
+pub spec fn is_answered(
+  game: Game,
   defence: Cell,
   replies: [Reply],
   otherwise: Plan,
@@ -169,37 +125,39 @@ pub spec fn Game.is_answered(
 ) -> Bool {
   decreases (max(moves, 0), 1)
 
-  next = @after_defence(defence)
+  next = game.after_defence(defence)
   if replies.all(reply => not reply.defences.has(defence)) {
-    return next.plan_wins(otherwise, moves)
+    return plan_wins(next, otherwise, moves)
   }
 
   every reply in replies {
-    if reply.defences.has(defence) { next.plan_wins(reply.plan, moves) }
+    if reply.defences.has(defence) { plan_wins(next, reply.plan, moves) }
   }
 }
 
 // The defender is to move. Every bridge is safe, and no two share a carrier, so the rule for
 // bridges has a reply to each defence. Whichever way the attacker follows it, that's so again with
 // one bridge fewer, until the game is won.
-pub spec fn Game.bridges_win(self, bridges: [Bridge]) -> Bool {
+pub spec fn bridges_win(game: Game, bridges: [Bridge]) -> Bool {
   decreases bridges.size
 
-  if bridges.size == 0 { return @is_won() }
-  are_apart(bridges) and (every bridge in bridges { @is_safe(bridge) }) and every defence: Cell {
-    every at in 0..bridges.size {
-      every reply: Cell {
-        if @is_empty(defence) and is_bridge_reply(bridges, at, defence, reply) {
-          @after_defence(defence).after_move(reply).bridges_win(bridges.without(at))
+  if bridges.size == 0 { return game.is_won() }
+  are_apart(bridges)
+    and (every bridge in bridges { is_safe_in(game, bridge) })
+    and every defence: Cell {
+      every at in 0..bridges.size {
+        every reply: Cell {
+          if game.is_empty(defence) and is_bridge_reply(bridges, at, defence, reply) {
+            bridges_win(game.after_defence(defence).after_move(reply), bridges.without(at))
+          }
         }
       }
     }
-  }
 }
 
-pub spec fn Game.is_safe(self, bridge: Bridge) -> Bool {
+pub spec fn is_safe_in(game: Game, bridge: Bridge) -> Bool {
   (first, second) = bridge.carriers
-  first != second and @is_empty(first) and @is_empty(second)
+  first != second and game.is_empty(first) and game.is_empty(second)
 }
 
 // The reply fills the bridge at `at`, which has to be the one under attack if any is.
@@ -237,7 +195,7 @@ spec fn could_be(theirs: Cells, own: Cells, empty: Cells) -> Bool {
 
 spec fn always_wins(plan: Plan, attacker: Player, own: Cells, empty: Cells, moves: Int) -> Bool {
   every theirs: Cells {
-    if could_be(theirs, own, empty) { Game { attacker, own, theirs }.plan_wins(plan, moves) }
+    if could_be(theirs, own, empty) { plan_wins(Game { attacker, own, theirs }, plan, moves) }
   }
 }
 
@@ -255,7 +213,7 @@ fn Plan.is_sound(self, attacker: Player, own: Cells, empty: Cells, moves: Int) -
 fn Sequel.is_sound(self, attacker: Player, own: Cells, empty: Cells, moves: Int) -> Bool {
   claim every theirs: Cells {
     if result and could_be(theirs, own, empty) {
-      Game { attacker, own, theirs }.sequel_wins(self, moves)
+      sequel_wins(Game { attacker, own, theirs }, self, moves)
     }
   }
 
@@ -265,7 +223,7 @@ fn Sequel.is_sound(self, attacker: Player, own: Cells, empty: Cells, moves: Int)
       if not bridges.all(bridge => bridge.has_right_ends(own, attacker)) { return false }
       if not all_fillings_win(bridges, attacker, own) { return false }
       prove every theirs: Cells {
-        if could_be(theirs, own, empty) { Game { attacker, own, theirs }.bridges_win(bridges) }
+        if could_be(theirs, own, empty) { bridges_win(Game { attacker, own, theirs }, bridges) }
       } by {
         pairing_wins(Game { attacker, own, theirs }, bridges)
       }
@@ -292,7 +250,7 @@ fn Sequel.is_sound(self, attacker: Player, own: Cells, empty: Cells, moves: Int)
 
       if not otherwise.is_sound(attacker, own, empty.intersection(listed), moves) { return false }
       prove every theirs: Cells {
-        if could_be(theirs, own, empty) { Game { attacker, own, theirs }.sequel_wins(self, moves) }
+        if could_be(theirs, own, empty) { sequel_wins(Game { attacker, own, theirs }, self, moves) }
       } by {
         replies_win(Game { attacker, own, theirs }, empty, replies, listed, otherwise, moves)
       }

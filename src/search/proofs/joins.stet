@@ -30,7 +30,7 @@ proof fn chain_wins(position: Position, player: Player, bridges: List<Bridge>) {
   require is_chain_of_bridges(bridges, game), not position.is_over()
 
   claim bridges.size > 0
-  claim game.sequel_wins(:fill(bridges), bridges.size)
+  claim sequel_wins(game, :fill(bridges), bridges.size)
   claim game.has_no_defence(bridges.size) and game.can_win(bridges.size)
   claim every moves: Int { not game_of(player.opponent, position).can_win(moves) }
 

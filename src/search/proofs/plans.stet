@@ -20,17 +20,17 @@ proof fn replies_win(
   }
 
   require always_wins(otherwise, game.attacker, game.own, empty.intersection(listed), moves)
-  claim game.sequel_wins(:answer(replies, otherwise), moves)
+  claim sequel_wins(game, :answer(replies, otherwise), moves)
 
   prove every defence: Cell {
-    if game.is_empty(defence) { game.is_answered(defence, replies, otherwise, moves) }
+    if game.is_empty(defence) { is_answered(game, defence, replies, otherwise, moves) }
   } by {
     if not listed.has(defence) {
       survives(game, empty, empty.intersection(listed), defence, otherwise, moves)
     }
 
     prove every reply in replies {
-      if reply.defences.has(defence) { game.after_defence(defence).plan_wins(reply.plan, moves) }
+      if reply.defences.has(defence) { plan_wins(game.after_defence(defence), reply.plan, moves) }
     } by {
       survives(game, empty, empty.difference(reply.defences), defence, reply.plan, moves)
     }
@@ -44,7 +44,7 @@ proof fn survives(game: Game, empty: Cells, needed: Cells, defence: Cell, plan: 
   }
 
   require always_wins(plan, game.attacker, game.own, needed, moves)
-  claim game.after_defence(defence).plan_wins(plan, moves)
+  claim plan_wins(game.after_defence(defence), plan, moves)
 
   prove could_be(game.theirs.plus(defence), game.own, needed)
 }
@@ -61,9 +61,9 @@ internal spec fn fillings_win(bridges: [Bridge], attacker: Player, own: Cells) -
 // The attacker gets one carrier of every bridge, whatever order the defender attacks them in.
 internal proof fn pairing_wins(game: Game, bridges: [Bridge]) {
   require every cell: Cell { not (game.own.has(cell) and game.theirs.has(cell)) }
-  require are_apart(bridges), every bridge in bridges { game.is_safe(bridge) }
+  require are_apart(bridges), every bridge in bridges { is_safe_in(game, bridge) }
   require fillings_win(bridges, game.attacker, game.own)
-  claim game.bridges_win(bridges)
+  claim bridges_win(game, bridges)
   decreases bridges.size
 
   if bridges.size == 0 {
@@ -73,7 +73,7 @@ internal proof fn pairing_wins(game: Game, bridges: [Bridge]) {
       every at in 0..bridges.size {
         every reply: Cell {
           if game.is_empty(defence) and is_bridge_reply(bridges, at, defence, reply) {
-            game.after_defence(defence).after_move(reply).bridges_win(bridges.without(at))
+            bridges_win(game.after_defence(defence).after_move(reply), bridges.without(at))
           }
         }
       }
@@ -92,11 +92,11 @@ proof fn other_bridges_stay_safe(
   defence: Cell,
   reply: Cell,
 ) {
-  require are_apart(bridges), every bridge in bridges { game.is_safe(bridge) }
+  require are_apart(bridges), every bridge in bridges { is_safe_in(game, bridge) }
   require is_bridge_reply(bridges, at, defence, reply)
   claim are_apart(bridges.without(at))
   claim every bridge in bridges.without(at) {
-    game.after_defence(defence).after_move(reply).is_safe(bridge)
+    is_safe_in(game.after_defence(defence).after_move(reply), bridge)
   }
 }
 
@@ -122,21 +122,9 @@ proof fn any_bridge_can_be_first(
   }
 }
 
-internal proof fn more_stones_still_win(fewer: Cells, more: Cells, player: Player) {
-  require every cell: Cell {
-    if fewer.has(cell) { more.has(cell) }
-  }
-
-  claim if has_won(fewer, player) { has_won(more, player) }
-
-  prove every path: List<Cell> {
-    if is_winning_chain(path, fewer, player) { is_winning_chain(path, more, player) }
-  }
-}
-
-spec fn Game.reply_wins(self, reply: Reply, moves: Int) -> Bool {
+spec fn reply_wins(game: Game, reply: Reply, moves: Int) -> Bool {
   every defence: Cell {
-    if reply.defences.has(defence) { @after_defence(defence).plan_wins(reply.plan, moves) }
+    if reply.defences.has(defence) { plan_wins(game.after_defence(defence), reply.plan, moves) }
   }
 }
 
@@ -156,32 +144,32 @@ proof fn filling_wins(
   reply: Cell,
   moves: Int,
 ) {
-  require game.sequel_wins(:fill(bridges), moves), game.is_empty(defence)
+  require sequel_wins(game, :fill(bridges), moves), game.is_empty(defence)
   require is_bridge_reply(bridges, at, defence, reply)
   claim every plan: Plan {
-    if is_filling(plan, bridges, at, reply) { game.after_defence(defence).plan_wins(plan, moves) }
+    if is_filling(plan, bridges, at, reply) { plan_wins(game.after_defence(defence), plan, moves) }
   }
 
   next = game.after_defence(defence).after_move(reply)
-  prove next.bridges_win(bridges.without(at))
+  prove bridges_win(next, bridges.without(at))
   prove every bridge in bridges.without(at) { bridge.joins_its_ends(next.own, next.attacker) }
 }
 
 // To have a plan that wins is one way to have a forced win.
 proof fn plan_is_a_win(game: Game, plan: Plan, moves: Int) {
-  require game.plan_wins(plan, moves)
+  require plan_wins(game, plan, moves)
   claim game.wins_by(plan.move, moves) and game.can_win(moves)
   decreases max(moves, 0)
 
   next = game.after_move(plan.move)
-  prove next.sequel_wins(plan.then, moves - 1)
+  prove sequel_wins(next, plan.then, moves - 1)
   match plan.then {
     :fill(bridges) => bridges_leave_no_defence(next, bridges, moves - 1)
     :answer(replies, otherwise) => {
       prove every defence: Cell {
         if next.is_empty(defence) { next.after_defence(defence).can_win(moves - 1) }
       } by {
-        prove next.is_answered(defence, replies, otherwise, moves - 1)
+        prove is_answered(next, defence, replies, otherwise, moves - 1)
         if replies.first_where(reply => reply.defences.has(defence)) is some(reply) {
           plan_is_a_win(next.after_defence(defence), reply.plan, moves - 1)
         } else {
@@ -195,7 +183,7 @@ proof fn plan_is_a_win(game: Game, plan: Plan, moves: Int) {
 }
 
 internal proof fn bridges_leave_no_defence(game: Game, bridges: [Bridge], moves: Int) {
-  require game.bridges_win(bridges), bridges.size <= moves
+  require bridges_win(game, bridges), bridges.size <= moves
   claim game.has_no_defence(moves)
   decreases bridges.size
 
@@ -215,90 +203,4 @@ internal proof fn bridges_leave_no_defence(game: Game, bridges: [Bridge], moves:
     )
     prove game.after_defence(defence).wins_by(reply, moves)
   }
-}
-
-internal proof fn more_moves_are_enough(game: Game, limit: Int) {
-  claim every moves in 0..=limit {
-    every move: Cell {
-      if game.wins_by(move, moves) { game.wins_by(move, limit) }
-    }
-  } by {
-    wins_with_time_to_spare(game, move, moves, limit)
-  }
-
-  claim every moves in 0..=limit {
-    if game.can_win(moves) { game.can_win(limit) }
-  }
-}
-
-proof fn wins_with_time_to_spare(game: Game, move: Cell, moves: Int, limit: Int) {
-  require game.wins_by(move, moves), moves <= limit
-  claim game.wins_by(move, limit)
-  decreases moves
-
-  next = game.after_move(move)
-  prove every defence: Cell {
-    every reply: Cell {
-      if next.after_defence(defence).wins_by(reply, moves - 1) {
-        next.after_defence(defence).wins_by(reply, limit - 1)
-      }
-    }
-  } by {
-    wins_with_time_to_spare(next.after_defence(defence), reply, moves - 1, limit - 1)
-  }
-
-  prove every defence: Cell {
-    if next.after_defence(defence).can_win(moves - 1) {
-      next.after_defence(defence).can_win(limit - 1)
-    }
-  }
-
-  prove next.has_no_defence(moves - 1) and next.has_no_defence(limit - 1)
-}
-
-// `other` is the same board, with the defender as the attacker.
-spec fn is_reverse(game: Game, other: Game) -> Bool {
-  other.attacker == game.attacker.opponent and other.own == game.theirs and other.theirs == game.own
-}
-
-// A defender who has no defence has no win of their own, however long they may take.
-internal proof fn only_one_side_wins(game: Game, moves: Int, other: Game, limit: Int) {
-  require is_reverse(game, other), game.has_no_defence(moves)
-  claim not other.can_win(limit)
-  decreases max(limit, 0) + max(moves, 0)
-
-  if game.is_won() {
-    too_late_to_win(other, limit)
-    return
-  }
-
-  prove every move: Cell {
-    every reply: Cell {
-      if other.wins_by(move, limit) { not game.after_defence(move).wins_by(reply, moves) }
-    }
-  } by {
-    only_one_side_wins(other.after_move(move), limit - 1, game.after_defence(move), moves)
-  }
-
-  prove every move: Cell {
-    if other.wins_by(move, limit) { game.after_defence(move).can_win(moves) }
-  }
-}
-
-proof fn too_late_to_win(game: Game, moves: Int) {
-  require has_won(game.theirs, game.attacker.opponent)
-  claim not game.can_win(moves)
-  decreases max(moves, 0)
-
-  if moves <= 0 { return }
-  prove every move: Cell {
-    every defence: Cell {
-      not game.after_move(move).after_defence(defence).can_win(moves - 1)
-    }
-  } by {
-    more_stones_still_win(game.theirs, game.theirs.plus(defence), game.attacker.opponent)
-    too_late_to_win(game.after_move(move).after_defence(defence), moves - 1)
-  }
-
-  prove every move: Cell { not game.after_move(move).has_no_defence(moves - 1) }
 }
