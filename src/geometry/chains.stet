@@ -1,14 +1,22 @@
 // Chains of stones, grown by flood fill.
 pub module
 
+part proofs/chains
+
 import ./bitboard { Cells }
-import ./grid { Cell, Player, is_on_edge, touches }
+import ./grid { Cell, Player, cell_count, is_on_edge, touches }
 
 // Each cell of the path holds one of the stones, and touches the cell before it.
 pub spec fn is_chain(path: [Cell], stones: Cells) -> Bool {
   path.size > 0
     and (every i in 0..path.size { stones.has(path[i]) })
     and (every i in 1..path.size { touches(path[i - 1], path[i]) })
+}
+
+pub spec fn has_no_repeats(path: [Cell]) -> Bool {
+  every later in 0..path.size {
+    every at in 0..later { path[at] != path[later] }
+  }
 }
 
 pub spec fn is_winning_chain(path: [Cell], stones: Cells, player: Player) -> Bool {
@@ -80,6 +88,31 @@ pub fn winning_chain(stones: Cells, player: Player) -> List<Cell>? {
   chain_between(start, Cells.along(player.last_edge), stones)
 }
 
+// Returns true if the stones join the player's edges. This is quicker than finding the chain.
+pub fn connects(stones: Cells, player: Player) -> Bool {
+  claim if result { has_won(stones, player) }
+
+  var reached = stones.intersection(Cells.along(player.first_edge))
+  prove every cell: Cell {
+    if reached.has(cell) { is_rooted(cell, stones, player) }
+  } by {
+    takes_root(cell, stones, player)
+  }
+
+  while not reached.overlaps(Cells.along(player.last_edge)) {
+    invariant every cell: Cell {
+      if reached.has(cell) { is_rooted(cell, stones, player) }
+    }
+
+    grown = grow(reached, stones)
+    if grown == reached { return false }
+    proof neighbors_take_root(reached, stones, player)
+    reached = grown
+  }
+
+  true
+}
+
 fn grow(reached: Cells, stones: Cells) -> Cells {
   reached.union(reached.neighbors().intersection(stones))
 }
@@ -123,37 +156,4 @@ pub fn chain_between(start: Cells, goal: Cells, stones: Cells) -> List<Cell>? {
     else panic("a stone that the flood reached touches one that it had before")
   path.insert(0, previous)
   path
-}
-
-// Once a flood has stopped growing, every chain that starts in it stays in it.
-proof fn no_chain_leaves(reached: Cells, stones: Cells, path: [Cell], at: Int) {
-  require is_full_flood(reached, Cells.empty(), stones)
-  require is_chain(path, stones), reached.has(path[0]), 0 <= at < path.size
-  claim reached.has(path[at])
-
-  if at > 0 { no_chain_leaves(reached, stones, path, at - 1) }
-}
-
-// If the player has won, a flood from their first edge gets to their last.
-pub proof fn flood_finds_a_win(flooded: Cells, stones: Cells, player: Player) {
-  require is_full_flood(flooded, Cells.along(player.first_edge), stones)
-  claim if has_won(stones, player) { flooded.overlaps(Cells.along(player.last_edge)) }
-
-  prove every path: List<Cell> {
-    if is_winning_chain(path, stones, player) { flooded.has(path[path.size - 1]) }
-  } by {
-    no_chain_leaves(flooded, stones, path, path.size - 1)
-  }
-}
-
-pub proof fn more_stones_still_win(fewer: Cells, more: Cells, player: Player) {
-  require every cell: Cell {
-    if fewer.has(cell) { more.has(cell) }
-  }
-
-  claim if has_won(fewer, player) { has_won(more, player) }
-
-  prove every path: List<Cell> {
-    if is_winning_chain(path, fewer, player) { is_winning_chain(path, more, player) }
-  }
 }

@@ -48,4 +48,6 @@ test "exactly one player has won a full board, and the flood agrees" (seed: u32)
   has_black_won = winning_chain(black, :black) is not none
   expect has_black_won == (winning_chain(Cells.all().difference(black), :white) is none)
   expect has_black_won == flood(Cells.along(:top), black).overlaps(Cells.along(:bottom))
+  expect has_black_won == connects(black, :black)
+  expect has_black_won != connects(Cells.all().difference(black), :white)
 }

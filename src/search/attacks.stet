@@ -8,7 +8,7 @@ part proofs/attacks
 
 import geometry/bitboard { Cells }
 import geometry/bridges { Bridge, bridges_across }
-import geometry/chains { has_won, is_winning_chain }
+import geometry/chains { has_no_repeats, has_won, is_winning_chain }
 import geometry/grid { Cell, Player }
 import geometry/positions { Position }
 
@@ -76,10 +76,4 @@ internal spec fn Attack.is_route(self, path: [Cell], moves: Int) -> Bool {
 
 internal spec fn Attack.gap_count(self, path: [Cell]) -> Int {
   path.count(cell => not @stones.has(cell))
-}
-
-internal spec fn has_no_repeats(path: [Cell]) -> Bool {
-  every later in 0..path.size {
-    every at in 0..later { path[at] != path[later] }
-  }
 }

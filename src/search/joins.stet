@@ -9,12 +9,12 @@ part proofs/joins
 import geometry/bitboard { Cells }
 import geometry/bridges { Bridge, End, fewest_bridges_across }
 import geometry/chains {
-  chain_between, has_won, is_chain, is_winning_chain, leads_between, more_stones_still_win,
+  chain_between, has_won, is_rooted, is_winning_chain, is_within, leads_between,
+  more_stones_still_win, root_grows, roots_spread, takes_root,
 }
 import geometry/crossing { only_one_player_connects }
-import geometry/grid { Cell, Player, cell_count, is_on_edge, touches }
+import geometry/grid { Cell, Player }
 import geometry/positions { Position }
-import ./attacks { has_no_repeats }
 import ./plans {
   are_apart, are_safe_together, bridges_leave_no_defence, carries, fillings_win, is_safe_in,
   pairing_wins, sequel_wins,

@@ -4,10 +4,9 @@
 part proofs/route_lists
 
 import geometry/bitboard { Cells }
-import geometry/chains { flood, has_won, is_winning_chain }
-import geometry/grid { Cell, Player, touches }
+import geometry/chains { connects, flood, has_won, is_winning_chain }
+import geometry/grid { Cell, touches }
 import ./attacks { Attack, Moves }
-import ./joins { is_rooted, root_grows, takes_root }
 import ./routes { Frontiers, are_frontiers, frontiers, leads_from }
 
 internal spec fn are_the_routes(routes: [Cells], attack: Attack, limit: Int) -> Bool {
@@ -111,29 +110,4 @@ fn Lister.add_routes(
   } by {
     crosses_the_front(path, routes, self, gaps, reached, front, open, limit)
   }
-}
-
-// This is quicker than finding the chain.
-fn connects(stones: Cells, player: Player) -> Bool {
-  claim if result { has_won(stones, player) }
-
-  var reached = stones.intersection(Cells.along(player.first_edge))
-  prove every cell: Cell {
-    if reached.has(cell) { is_rooted(cell, stones, player) }
-  } by {
-    takes_root(cell, stones, player)
-  }
-
-  while not reached.overlaps(Cells.along(player.last_edge)) {
-    invariant every cell: Cell {
-      if reached.has(cell) { is_rooted(cell, stones, player) }
-    }
-
-    grown = reached.union(reached.neighbors().intersection(stones))
-    if grown == reached { return false }
-    proof neighbors_take_root(reached, stones, player)
-    reached = grown
-  }
-
-  true
 }

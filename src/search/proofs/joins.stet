@@ -1,26 +1,10 @@
 // Why a chain of bridges that passes the check wins the game.
 part of joins
 
-// A chain of the player's stones leads to the cell from their first edge.
-internal spec fn is_rooted(cell: Cell, own: Cells, player: Player) -> Bool {
-  any path: List<Cell> { is_root(path, own, player) and path[path.size - 1] == cell }
-}
-
-// Having no repeats keeps the path short enough to be a List as it grows.
-spec fn is_root(path: [Cell], own: Cells, player: Player) -> Bool {
-  is_chain(path, own) and is_on_edge(path[0], player.first_edge) and has_no_repeats(path)
-}
-
 spec fn is_reached(end: End, own: Cells, player: Player) -> Bool {
   has_won(own, player) or match end {
     :stone(cell) => is_rooted(cell, own, player)
     :edge(edge) => edge == player.first_edge
-  }
-}
-
-spec fn is_within(fewer: Cells, more: Cells) -> Bool {
-  every cell: Cell {
-    if fewer.has(cell) { more.has(cell) }
   }
 }
 
@@ -116,41 +100,4 @@ proof fn crossing_reaches(
   }
 
   if far is :stone(cell) { root_grows(carrier, cell, more, more, player) }
-}
-
-proof fn roots_spread(path: [Cell], own: Cells, player: Player, at: Int) {
-  require is_chain(path, own), is_rooted(path[0], own, player), 0 <= at < path.size
-  claim is_rooted(path[at], own, player)
-
-  if at == 0 { return }
-  roots_spread(path, own, player, at - 1)
-  root_grows(path[at - 1], path[at], own, own, player)
-}
-
-internal proof fn takes_root(cell: Cell, own: Cells, player: Player) {
-  require own.has(cell), is_on_edge(cell, player.first_edge)
-  claim is_rooted(cell, own, player)
-
-  chain_is_rooted([cell], own, player)
-}
-
-internal proof fn root_grows(cell: Cell, next: Cell, own: Cells, more: Cells, player: Player) {
-  require is_rooted(cell, own, player), touches(cell, next), is_within(own, more), more.has(next)
-  claim is_rooted(next, more, player)
-
-  prove every path: List<Cell> {
-    if is_root(path, own, player) and path[path.size - 1] == cell { is_rooted(next, more, player) }
-  } by {
-    if path.find(next) is some(at) {
-      chain_is_rooted(path[..at + 1], more, player)
-    } else {
-      pigeonhole_in_range(path, each => each, 0, cell_count)
-      chain_is_rooted(path + [next], more, player)
-    }
-  }
-}
-
-proof fn chain_is_rooted(path: List<Cell>, own: Cells, player: Player) {
-  require is_root(path, own, player)
-  claim is_rooted(path[path.size - 1], own, player)
 }

@@ -150,19 +150,3 @@ proof fn routes_are_unfinished(attack: Attack, limit: Int) {
     prove attack.gap_count(path) >= 1
   }
 }
-
-proof fn neighbors_take_root(reached: Cells, stones: Cells, player: Player) {
-  require every cell: Cell {
-    if reached.has(cell) { is_rooted(cell, stones, player) }
-  }
-
-  claim every next: Cell {
-    if reached.neighbors().has(next) and stones.has(next) { is_rooted(next, stones, player) }
-  } by {
-    prove every cell: Cell {
-      if reached.has(cell) and touches(cell, next) { is_rooted(next, stones, player) }
-    } by {
-      root_grows(cell, next, stones, stones, player)
-    }
-  }
-}
