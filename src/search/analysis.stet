@@ -188,7 +188,7 @@ pub fn Analyst.longest_defences(edit self, position: Position, depth: Depth) -> 
     invariant not holding.is_empty()
     invariant every cell: Cell { holding.has(cell) == holds_out(position, cell, moves - 1) }
 
-    proof beaten_stays_beaten(position)
+    proof more_time_spoils_no_win(position)
     still_holding = @judge.defences(attack, holding, moves)
     if still_holding.is_empty() { return :delay(holding.list(), moves) }
     holding = still_holding

@@ -6,8 +6,7 @@ part proofs/grades
 import geometry/bitboard { Cells }
 import geometry/grid { Cell, Player }
 import geometry/positions { Position }
-import ./analysis { Analyst, Depth, holds_out }
-import ./attacks { max_depth }
+import ./analysis { Analyst, Depth, holds_out, more_time_spoils_no_win }
 import ./rules { game_at, more_moves_are_enough, only_one_side_wins }
 
 // What a stone does for the side that plays it, best first. A win counts the stone itself, and a
@@ -85,7 +84,7 @@ pub fn better_than(
   claim (result is not none) == can_be_bettered(played, position, depth)
   claim if result is some(best) { is_best(best, position, depth) }
 
-  proof more_time_spoils_no_win(position, depth)
+  proof more_time_spoils_no_win(position)
   if analyst.fewest_moves(position, depth) is some(quickest) {
     if played == :wins(quickest) { return none }
     return quickest_wins(edit analyst, position, depth)
@@ -102,7 +101,7 @@ pub fn quickest_wins(edit analyst: Analyst, position: Position, depth: Depth) ->
   claim (result is not none) == game_at(position).can_win(depth)
   claim if result is some(best) { is_best(best, position, depth) and best.grade is :wins(_) }
 
-  proof more_time_spoils_no_win(position, depth)
+  proof more_time_spoils_no_win(position)
   quickest = try analyst.fewest_moves(position, depth)
   wins = analyst.winning_moves(position, quickest)
   Best { grade: :wins(quickest), cells: Cells.of(wins.map(win => win.move)) }

@@ -149,14 +149,20 @@ proof fn defences_are_exact(position: Position) {
   }
 }
 
-proof fn beaten_stays_beaten(position: Position) {
+// Given more moves, a first move that wins still wins, and a defence that's beaten stays beaten.
+internal proof fn more_time_spoils_no_win(position: Position) {
+  spec game = game_at(position)
   claim every cell: Cell {
     every limit in 0..=max_depth {
       every moves in 0..=limit {
-        if holds_out(position, cell, limit) { holds_out(position, cell, moves) }
+        (if game.wins_by(cell, moves) { game.wins_by(cell, limit) })
+          and (if holds_out(position, cell, limit) { holds_out(position, cell, moves) })
       }
     }
   } by {
-    more_moves_are_enough(game_at(position.after(cell)), limit)
+    more_moves_are_enough(game, limit)
+    if position.empty_cells().has(cell) {
+      more_moves_are_enough(game_at(position.after(cell)), limit)
+    }
   }
 }

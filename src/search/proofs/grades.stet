@@ -1,29 +1,12 @@
 // Why the grades don't overlap.
 part of grades
 
-proof fn more_time_spoils_no_win(position: Position, depth: Depth) {
-  spec game = game_at(position)
-  claim every cell: Cell {
-    every limit in 0..=max_depth {
-      every moves in 0..=limit {
-        (if game.wins_by(cell, moves) { game.wins_by(cell, limit) })
-          and (if holds_out(position, cell, limit) { holds_out(position, cell, moves) })
-      }
-    }
-  } by {
-    more_moves_are_enough(game, limit)
-    if position.empty_cells().has(cell) {
-      more_moves_are_enough(game_at(position.after(cell)), limit)
-    }
-  }
-}
-
 // No stone is both a win and a loss, or has two lengths.
 pub proof fn has_only_one_grade(position: Position, cell: Cell, a: Grade, b: Grade, depth: Depth) {
   require has_grade(position, cell, a, depth), has_grade(position, cell, b, depth)
   claim a == b
 
-  more_time_spoils_no_win(position, depth)
+  more_time_spoils_no_win(position)
   prove every moves in 0..=depth {
     every other in 0..=depth {
       if game_at(position).wins_by(cell, moves) { holds_out(position, cell, other) }
