@@ -91,6 +91,19 @@ pub fn Cells.first(self) -> Cell? {
   Cell.of(@bits.trailing_zeros())
 }
 
+// Returns the cell with the highest score. A tie goes to the first in reading order.
+pub fn Cells.best_by(self, scores: [Int; cell_count]) -> Cell? {
+  claim if result is none { @is_empty() }
+
+  var best = try @first(), rest = self
+  while rest.first() is some(cell) {
+    if scores[cell] > scores[best] { best = cell }
+    rest = rest.minus(cell)
+  }
+
+  best
+}
+
 pub fn Cells.union(self, other: Cells) -> Cells {
   claim every cell: Cell { result.has(cell) == (@has(cell) or other.has(cell)) }
 

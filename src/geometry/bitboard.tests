@@ -31,6 +31,13 @@ test "a set lists each of its cells once, in reading order" (cells: List<Cell>) 
   expect set.size() == expected.size
 }
 
+test "the best cell has the highest score, and is the first of any that tie" {
+  var scores = [0; cell_count]
+  (scores[5], scores[70], scores[120]) = (9, 4, 4)
+  expect Cells.of([0, 70, 120]).best_by(scores) == 70
+  expect Cells.empty().best_by(scores) is none
+}
+
 expect Cells.all().size() == 121
 expect Cells.all().neighbors() == Cells.all()
 expect Cells.along(:bottom).list() == [110, 111, 112, 113, 114, 115, 116, 117, 118, 119, 120]

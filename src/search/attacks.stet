@@ -20,6 +20,13 @@ pub type Moves = Int where 0 <= it <= max_depth
 
 internal data Attack { player: Player, stones: Cells, empty: Cells }
 
+// How a search ends that starts with the defender to move.
+internal type Outcome =
+  // The attacker wins against every defence, and needs no empty cell outside the zone.
+  | forced(zone: Cells)
+  | refuted(by: Cell)
+  | too_far  // There would be no win even with no defence.
+
 internal fn Attack.new(position: Position, player: Player) -> Attack {
   Attack { player, stones: position.stones(player), empty: position.empty_cells() }
 }

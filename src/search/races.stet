@@ -7,8 +7,7 @@ part proofs/races
 
 import geometry/bitboard { Cells, one_fewer, same_cells, size_is_one }
 import geometry/grid { Cell, cell_count }
-import ./attacks { Attack, Moves }
-import ./solver { best_of }
+import ./attacks { Attack, Moves, Outcome }
 
 // The attacker is to move, and fills one of the routes within `moves` whatever the defender does.
 internal spec fn can_fill(attack: Attack, routes: [Cells], moves: Int) -> Bool {
@@ -39,9 +38,6 @@ internal spec fn has_filled(attack: Attack, routes: [Cells]) -> Bool {
 const start = Attack { player: :black, stones: Cells.empty(), empty: Cells.all() }
 
 data Race { routes: List<Cells>, limit: Moves }
-
-// How a race ends that starts with the defender to move.
-internal type Ending = forced(zone: Cells) | refuted(by: Cell)
 
 // Forgetting what's known only costs time, and keeps it to about 200 MB.
 const max_remembered = 10_000_000
@@ -105,11 +101,11 @@ fn Racer.win_from_start(edit self, take race: Race) -> Cells? {
 }
 
 // Says whether the attacker wins within `limit` moves when it's the defender's turn.
-internal fn Racer.defend(edit self, attack: Attack, routes: [Cells], limit: Moves) -> Ending {
+internal fn Racer.defend(edit self, attack: Attack, routes: [Cells], limit: Moves) -> Outcome {
   claim match result {
     :forced(zone) =>
       will_fill(attack, routes, limit) and will_fill(attack.confined_to(zone), routes, limit)
-    :refuted(_) => not will_fill(attack, routes, limit)
+    :refuted(_) | :too_far => not will_fill(attack, routes, limit)
   }
 
   ranking = Ranking(attack, routes, limit)
@@ -140,13 +136,14 @@ fn Racer.win_in_exactly(edit self, routes: [Cells], moves: Moves) -> Cells? {
       if fills_by(start, routes, cell, moves) { candidates.has(cell) }
     }
 
-    ending: Ending = if spoiler_of(move, routes) is some(defence) {
+    outcome: Outcome = if spoiler_of(move, routes) is some(defence) {
       :refuted(defence)
     } else {
       @defend(start.after_move(move), routes, moves - 1)
     }
 
-    match ending {
+    candidates = candidates.minus(move)
+    match outcome {
       :forced(zone) => {
         prove start.confined_to(zone.plus(move)).after_move(move)
           == start.after_move(move).confined_to(zone)
@@ -155,8 +152,9 @@ fn Racer.win_in_exactly(edit self, routes: [Cells], moves: Moves) -> Cells? {
       }
       :refuted(defence) => {
         proof winning_moves_are_needed(routes, defence, moves)
-        candidates = candidates.minus(move).intersection(moves_despite(routes, defence))
+        candidates = candidates.intersection(moves_despite(routes, defence))
       }
+      :too_far => {}
     }
   }
 
@@ -233,5 +231,5 @@ fn Ranking.new(attack: Attack, routes: [Cells], limit: Moves) -> Ranking {
 fn Ranking.best_among(self, cells: Cells) -> Cell? {
   claim if result is none { cells.is_empty() }
 
-  best_of(cells.intersection(@needed), @worth) else cells.first()
+  cells.intersection(@needed).best_by(@worth) else cells.first()
 }

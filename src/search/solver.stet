@@ -11,18 +11,12 @@ part proofs/solver
 import geometry/bitboard { Cells }
 import geometry/grid { Cell, cell_count }
 import ./attacks {
-  Attack, Moves, keeps_route, keeps_routes, moving_first_still_wins, was_a_route, win_carries_over,
-  win_needs_a_route,
+  Attack, Moves, Outcome, keeps_route, keeps_routes, moving_first_still_wins, was_a_route,
+  win_carries_over, win_needs_a_route,
 }
 import ./routes { Routes, routes_within }
 
 internal data Win { first_move: Cell, moves: Moves, zone: Cells }
-
-// How a search ends that starts with the defender to move.
-internal type Outcome =
-  | forced(zone: Cells)  // The attacker wins against every defence.
-  | refuted(by: Cell)
-  | too_far  // There would be no win even with no defence.
 
 // Forgetting what's known only costs time, and keeps a long search to about 130 MB.
 const max_remembered = 1_000_000
@@ -83,7 +77,7 @@ internal fn Solver.defend(edit self, attack: Attack, limit: Moves) -> Outcome {
   }
 
   var untried = routes.cells
-  while (best_of(untried.intersection(routes.bottleneck), @merit) else best_of(untried, @merit))
+  while (untried.intersection(routes.bottleneck).best_by(@merit) else untried.best_by(@merit))
       is some(defence) {
     win = @quickest_win(attack.after_defence(defence), limit) else {
       @merit[defence] += limit * limit
@@ -102,7 +96,7 @@ fn Solver.win_in_exactly(edit self, attack: Attack, moves: Moves) -> Win? {
   claim misses_nothing(result, attack, moves)
 
   var candidates = attack.empty
-  while best_of(candidates, @merit) is some(move) {
+  while candidates.best_by(@merit) is some(move) {
     invariant every cell: Cell {
       if attack.connects_by(cell, moves) { candidates.has(cell) }
     }
@@ -134,16 +128,4 @@ fn moves_despite(attack: Attack, defence: Cell, moves: Moves) -> Cells {
 
   routes = routes_within(attack.after_defence(defence), moves) else return Cells.only(defence)
   routes.cells.plus(defence)
-}
-
-internal fn best_of(cells: Cells, merit: [Int; cell_count]) -> Cell? {
-  claim if result is none { cells.is_empty() }
-
-  var best = try cells.first(), rest = cells
-  while rest.first() is some(cell) {
-    if merit[cell] > merit[best] { best = cell }
-    rest = rest.minus(cell)
-  }
-
-  best
 }
