@@ -73,8 +73,8 @@ internal spec fn Attack.is_unstoppable(self, moves: Int) -> Bool {
   every defence: Cell { @after_defence(defence).can_connect(moves) }
 }
 
-// The path would be a winning chain if the attacker filled its gaps, and `moves` are enough for
-// that.
+// A route is a path that would be a winning chain if the attacker filled its gaps, which are its
+// empty cells. This one has at most `moves` of them.
 internal spec fn Attack.is_route(self, path: [Cell], moves: Int) -> Bool {
   is_winning_chain(path, @stones.union(@empty), @player)
     and has_no_repeats(path)

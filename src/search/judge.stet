@@ -1,7 +1,7 @@
 // Answers the questions behind lists, verdicts and reviews, which need no plan.
 //
-// It lists the routes and races along them. If there are too many to list, it asks the solver, and
-// confirms a win by racing along just the routes in its zone.
+// It lists the gap sets and races along them. If there are too many to list, it asks the solver,
+// and confirms a win by racing along just the gap sets in its zone.
 
 part proofs/judge
 
@@ -11,19 +11,19 @@ import geometry/grid { Cell }
 import ./analysis { Depth }
 import ./attacks { Attack, more_room_still_wins, was_a_route, win_needs_a_route }
 import ./races { Racer, can_fill, fills_by, has_filled, will_fill }
-import ./route_lists {
-  are_all_winning, are_the_routes, has_one_along, list_routes, stand_for_every_route,
+import ./gap_sets {
+  are_all_winning, are_the_gap_sets, has_one_along, list_gap_sets, stand_for_every_route,
 }
 import ./solver { Solver }
 
 // A game seldom has more than a few thousand. A diagram with long rows of stones can have millions,
 // and then the solver is usually quicker.
-const most_routes_to_list = 10_000
+const most_gap_sets_to_list = 10_000
 
-internal type Judge { pub readonly racer: Racer, pub readonly solver: Solver, most_routes: Int }
+internal type Judge { pub readonly racer: Racer, pub readonly solver: Solver, most_gap_sets: Int }
 
-internal fn Judge.new(most_routes: Int = most_routes_to_list) -> Judge {
-  Judge { racer: Racer(), solver: Solver(), most_routes }
+internal fn Judge.new(most_gap_sets: Int = most_gap_sets_to_list) -> Judge {
+  Judge { racer: Racer(), solver: Solver(), most_gap_sets }
 }
 
 // Returns the fewest moves that an attacker who is to move needs.
@@ -38,7 +38,7 @@ internal fn Judge.fewest_moves(edit self, attack: Attack, depth: Depth) -> Depth
   for moves in 1..depth + 1 {
     invariant not attack.can_connect(moves - 1)
 
-    listed = list_routes(attack, moves, @most_routes)
+    listed = list_gap_sets(attack, moves, @most_gap_sets)
     if @winning_zone(attack, moves, listed) is not none { return moves }
   }
 
@@ -57,7 +57,7 @@ internal fn Judge.winning_moves(
     result.has(cell) == (candidates.has(cell) and attack.connects_by(cell, moves))
   }
 
-  listed = list_routes(attack, moves, @most_routes)
+  listed = list_gap_sets(attack, moves, @most_gap_sets)
   var winning = Cells.empty(), untried = candidates.intersection(attack.empty)
   while untried.first() is some(move) {
     invariant every cell: Cell {
@@ -82,7 +82,7 @@ internal fn Judge.defences(edit self, attack: Attack, candidates: Cells, moves: 
     result.has(cell) == (candidates.has(cell) and not attack.after_defence(cell).can_connect(moves))
   }
 
-  listed = list_routes(attack, moves, @most_routes)
+  listed = list_gap_sets(attack, moves, @most_gap_sets)
   var holding = Cells.empty(), untried = candidates
   while untried.first() is some(defence) {
     invariant every cell: Cell {
@@ -95,7 +95,10 @@ internal fn Judge.defences(edit self, attack: Attack, candidates: Cells, moves: 
     }
 
     untried = untried.minus(defence)
-    proof if listed is some(routes) { routes_outlast_a_defence(attack, routes, moves, defence) }
+    proof if listed is some(gap_sets) {
+      gap_sets_outlast_a_defence(attack, gap_sets, moves, defence)
+    }
+
     if @winning_zone(attack.after_defence(defence), moves, listed) is some(zone) {
       // The same win beats every defence outside its zone.
       proof zone_beats_other_defences(attack, defence, zone, moves)
@@ -110,22 +113,22 @@ internal fn Judge.defences(edit self, attack: Attack, candidates: Cells, moves: 
 
 fn Judge.winning_zone(edit self, attack: Attack, moves: Depth, listed: List<Cells>?) -> Cells? {
   proved require not attack.has_connected()
-  proved require if listed is some(routes) { are_the_routes(routes, attack, moves) }
+  proved require if listed is some(gap_sets) { are_the_gap_sets(gap_sets, attack, moves) }
   claim if result is some(zone) {
     attack.confined_to(zone).can_connect(moves) and attack.can_connect(moves)
   } else {
     not attack.can_connect(moves)
   }
 
-  if listed is some(routes) {
-    proof race_is_the_game(attack, routes, moves)
-    return @racer.win(attack, routes, moves)
+  if listed is some(gap_sets) {
+    proof race_is_the_game(attack, gap_sets, moves)
+    return @racer.win(attack, gap_sets, moves)
   }
 
   win = try @solver.quickest_win(attack, moves)
-  routes = routes_in_zone(attack, win.zone, moves)
-  proof filling_connects_anywhere(attack, routes, moves)
-  @racer.win(attack, routes, moves) else panic("the search found a win that doesn't hold")
+  gap_sets = gap_sets_in_zone(attack, win.zone, moves)
+  proof filling_connects_anywhere(attack, gap_sets, moves)
+  @racer.win(attack, gap_sets, moves) else panic("the search found a win that doesn't hold")
 }
 
 fn Judge.wins_by(
@@ -136,26 +139,26 @@ fn Judge.wins_by(
   listed: List<Cells>?,
 ) -> Bool {
   proved require not attack.has_connected() and attack.empty.has(move)
-  proved require if listed is some(routes) { are_the_routes(routes, attack, moves) }
+  proved require if listed is some(gap_sets) { are_the_gap_sets(gap_sets, attack, moves) }
   claim result == attack.connects_by(move, moves)
 
   next = attack.after_move(move)
-  if listed is some(routes) {
-    proof first_move_races_alike(attack, routes, move, moves)
-    return @racer.defend(next, routes, moves - 1) is :forced(_)
+  if listed is some(gap_sets) {
+    proof first_move_races_alike(attack, gap_sets, move, moves)
+    return @racer.defend(next, gap_sets, moves - 1) is :forced(_)
   }
 
   :forced(zone) = @solver.defend(next, moves - 1) else return false
-  routes = routes_in_zone(attack, zone.plus(move), moves)
-  proof first_move_races_alike(attack, routes, move, moves)
+  gap_sets = gap_sets_in_zone(attack, zone.plus(move), moves)
+  proof first_move_races_alike(attack, gap_sets, move, moves)
   :forced(_) =
-    @racer.defend(next, routes, moves - 1) else panic("the search found a win that doesn't hold")
+    @racer.defend(next, gap_sets, moves - 1) else panic("the search found a win that doesn't hold")
   true
 }
 
-fn routes_in_zone(attack: Attack, zone: Cells, moves: Depth) -> List<Cells> {
+fn gap_sets_in_zone(attack: Attack, zone: Cells, moves: Depth) -> List<Cells> {
   proved require not attack.has_connected()
   claim are_all_winning(result, attack)
 
-  list_routes(attack.confined_to(zone), moves, Int.max_value()) else panic("no list is that long")
+  list_gap_sets(attack.confined_to(zone), moves, Int.max_value()) else panic("no list is that long")
 }

@@ -1,11 +1,14 @@
 import geometry/grid { row_of }
 import ./model { Model, small_position }
 
-test "the answers are the model's, whether or not the routes are listed" (seed: u32, depth: Depth) {
+test "the answers are the model's, whether or not the gap sets are listed" (
+  seed: u32,
+  depth: Depth,
+) {
   position = small_position(seed)
   (attacker, cells) = (position.to_move, position.empty_cells())
   attack = Attack(position, attacker)
-  var model = Model(position, attacker), judge = Judge(each(0, most_routes_to_list))
+  var model = Model(position, attacker), judge = Judge(each(0, most_gap_sets_to_list))
   needed = model.moves_to_win(attacker)
   expect judge.fewest_moves(attack, depth) == (if needed <= depth { needed } else { none })
 
@@ -17,11 +20,11 @@ test "the answers are the model's, whether or not the routes are listed" (seed: 
   }
 }
 
-test "a position with over a million routes is answered without listing them" {
+test "a position with over a million gap sets is answered without listing them" {
   // Black has every other row, and needs any one cell in each of the six others.
   stones = Cells.of(Cells.all().list().filter(cell => row_of(cell) % 2 == 1))
   attack = Attack { player: :black, stones, empty: Cells.all().difference(stones) }
-  var judge = Judge(most_routes_to_list)
+  var judge = Judge(most_gap_sets_to_list)
   expect judge.fewest_moves(attack, 9) == 6
   expect judge.winning_moves(attack, attack.empty, 6) == attack.empty
   expect judge.defences(attack, attack.empty, 6).is_empty()

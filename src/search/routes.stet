@@ -1,4 +1,5 @@
-// The ways that an attacker could cross the board in time if nobody defended.
+// Sums up an attacker's routes, which are the ways to cross the board in time if nobody defended.
+// It floods from both edges, so it never has to list them.
 
 part proofs/routes
 
@@ -7,7 +8,7 @@ import geometry/chains { flood, is_chain, is_winning_chain }
 import geometry/grid { Cell, Edge, is_on_edge }
 import ./attacks { Attack, Moves, max_depth }
 
-internal data Routes {
+internal data RouteSummary {
   // The empty cells that are on some route. No other cell can matter to a win within the limit.
   cells: Cells,
   // The number of stones that the shortest route needs.
@@ -17,7 +18,7 @@ internal data Routes {
 }
 
 // The route has no gap outside `cells`, and no fewer gaps than `shortest`.
-internal spec fn Routes.includes(self, path: [Cell], attack: Attack) -> Bool {
+internal spec fn RouteSummary.includes(self, path: [Cell], attack: Attack) -> Bool {
   @shortest <= attack.gap_count(path)
     and every cell in path { attack.stones.has(cell) or @cells.has(cell) }
 }
@@ -25,12 +26,12 @@ internal spec fn Routes.includes(self, path: [Cell], attack: Attack) -> Bool {
 // Item i has the empty cells where a stone would be joined to an edge, given i other new stones.
 internal type Frontiers = [Cells; max_depth]
 
-// Returns the routes that need at most `limit` stones, for an attacker who hasn't yet connected.
-internal fn routes_within(attack: Attack, limit: Moves) -> Routes? {
-  claim if result is some(routes) { 1 <= routes.shortest <= limit }
+// Sums up the routes that need at most `limit` stones, for an attacker who hasn't yet connected.
+internal fn summarize_routes(attack: Attack, limit: Moves) -> RouteSummary? {
+  claim if result is some(summary) { 1 <= summary.shortest <= limit }
   claim every path: List<Cell> {
     if attack.is_route(path, limit) and not attack.has_connected() {
-      result is some(routes) and routes.includes(path, attack)
+      result is some(summary) and summary.includes(path, attack)
     }
   }
 
@@ -75,7 +76,7 @@ internal fn routes_within(attack: Attack, limit: Moves) -> Routes? {
       frontiers_meet(attack, path, at, from_first, from_last, limit, limit)
     }
 
-    return Routes {
+    return RouteSummary {
       cells,
       shortest,
       bottleneck: bottleneck(from_first, from_last, shortest, limit),

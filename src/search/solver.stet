@@ -14,7 +14,7 @@ import ./attacks {
   Attack, Moves, Outcome, keeps_route, keeps_routes, moving_first_still_wins, was_a_route,
   win_carries_over, win_needs_a_route,
 }
-import ./routes { Routes, routes_within }
+import ./routes { RouteSummary, summarize_routes }
 
 internal data Win { first_move: Cell, moves: Moves, zone: Cells }
 
@@ -41,19 +41,19 @@ internal fn Solver.quickest_win(edit self, attack: Attack, limit: Moves) -> Win?
   proved require not attack.has_connected()
   claim misses_nothing(result, attack, limit)
 
-  routes = routes_within(attack, limit) else {
+  summary = summarize_routes(attack, limit) else {
     proof win_needs_a_route(attack, limit)
     return none
   }
 
-  if routes.shortest == 1 and routes.bottleneck.first() is some(last_move) {
+  if summary.shortest == 1 and summary.bottleneck.first() is some(last_move) {
     return Win { first_move: last_move, moves: 1, zone: Cells.only(last_move) }
   }
 
-  confined = attack.confined_to(routes.cells)
-  proof confining_loses_nothing(attack, routes, limit)
+  confined = attack.confined_to(summary.cells)
+  proof confining_loses_nothing(attack, summary, limit)
   if @known.get((confined, limit)) is some(answer) { return answer }
-  quicker = if routes.shortest < limit { @quickest_win(confined, limit - 1) } else { none }
+  quicker = if summary.shortest < limit { @quickest_win(confined, limit - 1) } else { none }
   answer = quicker else @win_in_exactly(confined, limit)
   if @known.size == max_remembered { @known.clear() }
   @known[(confined, limit)] = answer
@@ -70,14 +70,14 @@ internal fn Solver.defend(edit self, attack: Attack, limit: Moves) -> Outcome {
     return :forced(zone)
   }
 
-  routes = routes_within(attack, limit) else {
+  summary = summarize_routes(attack, limit) else {
     proof win_needs_a_route(attack, limit)
     proof moving_first_still_wins(attack, limit)
     return :too_far
   }
 
-  var untried = routes.cells
-  while (untried.intersection(routes.bottleneck).best_by(@merit) else untried.best_by(@merit))
+  var untried = summary.cells
+  while (untried.intersection(summary.bottleneck).best_by(@merit) else untried.best_by(@merit))
       is some(defence) {
     win = @quickest_win(attack.after_defence(defence), limit) else {
       @merit[defence] += limit * limit
@@ -126,6 +126,6 @@ fn moves_despite(attack: Attack, defence: Cell, moves: Moves) -> Cells {
     is_on_a_route_despite(attack, move, defence, moves)
   }
 
-  routes = routes_within(attack.after_defence(defence), moves) else return Cells.only(defence)
-  routes.cells.plus(defence)
+  summary = summarize_routes(attack.after_defence(defence), moves) else return Cells.only(defence)
+  summary.cells.plus(defence)
 }

@@ -32,5 +32,5 @@ test "a win still works if the defender holds every cell outside its zone" (seed
 
 test "no win is in reach while the swap is still open" {
   position = Position.opening().after(each(0..cell_count))
-  expect routes_within(Attack(position, :black), max_depth) is none
+  expect summarize_routes(Attack(position, :black), max_depth) is none
 }

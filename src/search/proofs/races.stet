@@ -1,69 +1,69 @@
 // Why the race's answers are right. All of its shortcuts come down to `fill_carries_over`.
 part of races
 
-// The second route is open in `other`, and has no gap there that the first hasn't in `attack`.
-spec fn is_as_good(route: Cells, attack: Attack, second: Cells, other: Attack) -> Bool {
+// The second gap set is open in `other`, and has no gap there that the first hasn't in `attack`.
+spec fn is_as_good(gap_set: Cells, attack: Attack, second: Cells, other: Attack) -> Bool {
   every cell: Cell {
     if second.has(cell) and not other.stones.has(cell) {
-      other.empty.has(cell) and route.has(cell) and not attack.stones.has(cell)
+      other.empty.has(cell) and gap_set.has(cell) and not attack.stones.has(cell)
     }
   }
 }
 
 spec fn has_as_good(
   attack: Attack,
-  routes: [Cells],
+  gap_sets: [Cells],
   moves: Int,
   other: Attack,
   seconds: [Cells],
 ) -> Bool {
-  every route in routes {
-    if can_reach(route, attack, moves) {
-      any second in seconds { is_as_good(route, attack, second, other) }
+  every gap_set in gap_sets {
+    if can_reach(gap_set, attack, moves) {
+      any second in seconds { is_as_good(gap_set, attack, second, other) }
     }
   }
 }
 
-spec fn can_reach(route: Cells, attack: Attack, moves: Int) -> Bool {
-  route.difference(attack.stones).size() <= moves and every cell: Cell {
-    if route.has(cell) { attack.stones.has(cell) or attack.empty.has(cell) }
+spec fn can_reach(gap_set: Cells, attack: Attack, moves: Int) -> Bool {
+  gap_set.difference(attack.stones).size() <= moves and every cell: Cell {
+    if gap_set.has(cell) { attack.stones.has(cell) or attack.empty.has(cell) }
   }
 }
 
 // The attacker plays the same moves in `other`, and skips any that isn't open there.
 proof fn fill_carries_over(
   attack: Attack,
-  routes: [Cells],
+  gap_sets: [Cells],
   moves: Int,
   other: Attack,
   seconds: [Cells],
   limit: Int,
 ) {
-  require has_as_good(attack, routes, moves, other, seconds), 0 <= moves <= limit
-  claim if can_fill(attack, routes, moves) { can_fill(other, seconds, limit) }
+  require has_as_good(attack, gap_sets, moves, other, seconds), 0 <= moves <= limit
+  claim if can_fill(attack, gap_sets, moves) { can_fill(other, seconds, limit) }
   decreases moves
 
-  prove every route in routes {
-    if route.difference(attack.stones).is_empty() { has_filled(other, seconds) }
+  prove every gap_set in gap_sets {
+    if gap_set.difference(attack.stones).is_empty() { has_filled(other, seconds) }
   } by {
-    prove can_reach(route, attack, moves)
+    prove can_reach(gap_set, attack, moves)
     prove every second in seconds {
-      if is_as_good(route, attack, second, other) { second.difference(other.stones).is_empty() }
+      if is_as_good(gap_set, attack, second, other) { second.difference(other.stones).is_empty() }
     }
   }
 
   prove every move: Cell {
-    if fills_by(attack, routes, move, moves) { can_fill(other, seconds, limit) }
+    if fills_by(attack, gap_sets, move, moves) { can_fill(other, seconds, limit) }
   } by {
     next = attack.after_move(move)
     if other.empty.has(move) {
       prove every defence: Cell {
         can_fill(other.after_move(move).after_defence(defence), seconds, limit - 1)
       } by {
-        stays_as_good(attack, routes, moves, other, seconds, move, defence)
+        stays_as_good(attack, gap_sets, moves, other, seconds, move, defence)
         fill_carries_over(
           next.after_defence(defence),
-          routes,
+          gap_sets,
           moves - 1,
           other.after_move(move).after_defence(defence),
           seconds,
@@ -73,22 +73,22 @@ proof fn fill_carries_over(
 
       prove fills_by(other, seconds, move, limit)
     } else {
-      stays_as_good(attack, routes, moves, other, seconds, move, move)
-      fill_carries_over(next.after_defence(move), routes, moves - 1, other, seconds, limit)
+      stays_as_good(attack, gap_sets, moves, other, seconds, move, move)
+      fill_carries_over(next.after_defence(move), gap_sets, moves - 1, other, seconds, limit)
     }
   }
 }
 
 proof fn stays_as_good(
   attack: Attack,
-  routes: [Cells],
+  gap_sets: [Cells],
   moves: Int,
   other: Attack,
   seconds: [Cells],
   move: Cell,
   defence: Cell,
 ) {
-  require has_as_good(attack, routes, moves, other, seconds), attack.empty.has(move)
+  require has_as_good(attack, gap_sets, moves, other, seconds), attack.empty.has(move)
   require other.empty.has(move) or defence == move
 
   spec next = attack.after_move(move).after_defence(defence)
@@ -98,23 +98,25 @@ proof fn stays_as_good(
     other
   }
 
-  claim every route in routes {
-    if can_reach(route, next, moves - 1) {
-      any second in seconds { is_as_good(route, next, second, other_next) }
+  claim every gap_set in gap_sets {
+    if can_reach(gap_set, next, moves - 1) {
+      any second in seconds { is_as_good(gap_set, next, second, other_next) }
     }
   } by {
-    gaps = route.difference(attack.stones)
+    gaps = gap_set.difference(attack.stones)
     if gaps.has(move) {
-      same_cells(route.difference(next.stones), gaps.minus(move))
+      same_cells(gap_set.difference(next.stones), gaps.minus(move))
       one_fewer(gaps, move)
     } else {
-      same_cells(route.difference(next.stones), gaps)
+      same_cells(gap_set.difference(next.stones), gaps)
     }
 
-    if can_reach(route, next, moves - 1) {
-      prove can_reach(route, attack, moves)
+    if can_reach(gap_set, next, moves - 1) {
+      prove can_reach(gap_set, attack, moves)
       prove every second in seconds {
-        if is_as_good(route, attack, second, other) { is_as_good(route, next, second, other_next) }
+        if is_as_good(gap_set, attack, second, other) {
+          is_as_good(gap_set, next, second, other_next)
+        }
       }
     }
   }
@@ -122,7 +124,7 @@ proof fn stays_as_good(
 
 proof fn more_room_still_fills(
   attack: Attack,
-  routes: [Cells],
+  gap_sets: [Cells],
   moves: Int,
   other: Attack,
   limit: Int,
@@ -132,25 +134,25 @@ proof fn more_room_still_fills(
     if attack.empty.has(cell) { other.empty.has(cell) }
   }
 
-  claim if can_fill(attack, routes, moves) { can_fill(other, routes, limit) }
+  claim if can_fill(attack, gap_sets, moves) { can_fill(other, gap_sets, limit) }
 
-  prove every route in routes {
-    if can_reach(route, attack, moves) { is_as_good(route, attack, route, other) }
+  prove every gap_set in gap_sets {
+    if can_reach(gap_set, attack, moves) { is_as_good(gap_set, attack, gap_set, other) }
   }
 
-  fill_carries_over(attack, routes, moves, other, routes, limit)
+  fill_carries_over(attack, gap_sets, moves, other, gap_sets, limit)
 }
 
-proof fn more_time_still_fills(routes: [Cells], limit: Int) {
+proof fn more_time_still_fills(gap_sets: [Cells], limit: Int) {
   require limit > 0
   claim every zone: Cells {
-    if can_fill(start.confined_to(zone), routes, limit - 1) {
-      can_fill(start.confined_to(zone), routes, limit)
+    if can_fill(start.confined_to(zone), gap_sets, limit - 1) {
+      can_fill(start.confined_to(zone), gap_sets, limit)
     }
   } by {
     more_room_still_fills(
       start.confined_to(zone),
-      routes,
+      gap_sets,
       limit - 1,
       start.confined_to(zone),
       limit,
@@ -158,93 +160,100 @@ proof fn more_time_still_fills(routes: [Cells], limit: Int) {
   }
 }
 
-// These are the gaps of the routes that are in reach.
-spec fn are_left(left: [Cells], attack: Attack, routes: [Cells], limit: Int) -> Bool {
-  (every route in routes {
-    if can_reach(route, attack, limit) { left.has(route.difference(attack.stones)) }
+// These are what's left to fill of each gap set that's in reach.
+spec fn are_left(left: [Cells], attack: Attack, gap_sets: [Cells], limit: Int) -> Bool {
+  (every gap_set in gap_sets {
+    if can_reach(gap_set, attack, limit) { left.has(gap_set.difference(attack.stones)) }
   })
     and every gaps in left {
-      any route in routes {
-        can_reach(route, attack, limit) and gaps == route.difference(attack.stones)
+      any gap_set in gap_sets {
+        can_reach(gap_set, attack, limit) and gaps == gap_set.difference(attack.stones)
       }
     }
 }
 
-proof fn only_the_gaps_matter(attack: Attack, routes: [Cells], left: [Cells], limit: Int) {
-  require are_left(left, attack, routes, limit), limit >= 0
-  claim if can_fill(attack, routes, limit) { can_fill(start, left, limit) }
+proof fn only_the_gaps_matter(attack: Attack, gap_sets: [Cells], left: [Cells], limit: Int) {
+  require are_left(left, attack, gap_sets, limit), limit >= 0
+  claim if can_fill(attack, gap_sets, limit) { can_fill(start, left, limit) }
   claim every zone: Cells {
     if can_fill(start.confined_to(zone), left, limit) {
-      can_fill(attack.confined_to(zone), routes, limit)
+      can_fill(attack.confined_to(zone), gap_sets, limit)
     }
   } by {
-    prove every route in routes {
-      gaps = route.difference(attack.stones)
-      if can_reach(route, attack, limit) and can_reach(gaps, start.confined_to(zone), limit) {
-        is_as_good(gaps, start.confined_to(zone), route, attack.confined_to(zone))
+    prove every gap_set in gap_sets {
+      gaps = gap_set.difference(attack.stones)
+      if can_reach(gap_set, attack, limit) and can_reach(gaps, start.confined_to(zone), limit) {
+        is_as_good(gaps, start.confined_to(zone), gap_set, attack.confined_to(zone))
       }
     }
 
-    fill_carries_over(start.confined_to(zone), left, limit, attack.confined_to(zone), routes, limit)
+    fill_carries_over(
+      start.confined_to(zone),
+      left,
+      limit,
+      attack.confined_to(zone),
+      gap_sets,
+      limit,
+    )
   }
 
-  prove every route in routes {
-    is_as_good(route, attack, route.difference(attack.stones), start)
+  prove every gap_set in gap_sets {
+    is_as_good(gap_set, attack, gap_set.difference(attack.stones), start)
   }
 
-  fill_carries_over(attack, routes, limit, start, left, limit)
+  fill_carries_over(attack, gap_sets, limit, start, left, limit)
 }
 
-proof fn race_needs_a_route(attack: Attack, routes: [Cells], moves: Int) {
-  require routes.size == 0
-  claim not can_fill(attack, routes, moves)
+proof fn race_needs_a_gap_set(attack: Attack, gap_sets: [Cells], moves: Int) {
+  require gap_sets.size == 0
+  claim not can_fill(attack, gap_sets, moves)
   decreases max(moves, 0)
 
   if moves <= 0 { return }
-  prove every move: Cell { not fills_by(attack, routes, move, moves) } by {
-    race_needs_a_route(attack.after_move(move).after_defence(move), routes, moves - 1)
+  prove every move: Cell { not fills_by(attack, gap_sets, move, moves) } by {
+    race_needs_a_gap_set(attack.after_move(move).after_defence(move), gap_sets, moves - 1)
   }
 }
 
-proof fn last_gap_wins(attack: Attack, routes: [Cells], route: Cells, limit: Int) {
-  spec gaps = route.difference(attack.stones)
+proof fn last_gap_wins(attack: Attack, gap_sets: [Cells], gap_set: Cells, limit: Int) {
+  spec gaps = gap_set.difference(attack.stones)
 
-  require routes.has(route), can_reach(route, attack, limit), gaps.size() <= 1
+  require gap_sets.has(gap_set), can_reach(gap_set, attack, limit), gaps.size() <= 1
 
-  claim can_fill(attack.confined_to(gaps), routes, limit)
+  claim can_fill(attack.confined_to(gaps), gap_sets, limit)
 
   confined = attack.confined_to(gaps)
   if gaps.first() is some(move) {
     one_fewer(gaps, move)
     size_is_one(gaps, move)
-    prove route.difference(confined.after_move(move).stones).is_empty()
+    prove gap_set.difference(confined.after_move(move).stones).is_empty()
     prove every defence: Cell {
-      has_filled(confined.after_move(move).after_defence(defence), routes)
+      has_filled(confined.after_move(move).after_defence(defence), gap_sets)
     }
 
-    prove fills_by(confined, routes, move, limit)
+    prove fills_by(confined, gap_sets, move, limit)
   } else {
-    prove has_filled(confined, routes)
+    prove has_filled(confined, gap_sets)
   }
 }
 
 // A win answers its own defence and all those outside its zone, and a larger zone spoils no answer.
 proof fn one_more_answer(
   attack: Attack,
-  routes: [Cells],
+  gap_sets: [Cells],
   zone: Cells,
   defence: Cell,
   needed: Cells,
   limit: Int,
 ) {
-  require can_fill(attack.after_defence(defence).confined_to(needed), routes, limit), limit >= 0
+  require can_fill(attack.after_defence(defence).confined_to(needed), gap_sets, limit), limit >= 0
 
   spec wider = attack.confined_to(zone.union(needed))
   claim every cell: Cell {
     if cell == defence
         or not needed.has(cell)
-        or can_fill(attack.confined_to(zone).after_defence(cell), routes, limit) {
-      can_fill(wider.after_defence(cell), routes, limit)
+        or can_fill(attack.confined_to(zone).after_defence(cell), gap_sets, limit) {
+      can_fill(wider.after_defence(cell), gap_sets, limit)
     }
   } by {
     known = if cell == defence or not needed.has(cell) {
@@ -253,36 +262,37 @@ proof fn one_more_answer(
       attack.confined_to(zone).after_defence(cell)
     }
 
-    more_room_still_fills(known, routes, limit, wider.after_defence(cell), limit)
+    more_room_still_fills(known, gap_sets, limit, wider.after_defence(cell), limit)
   }
 }
 
-proof fn zone_is_enough(attack: Attack, routes: [Cells], zone: Cells, limit: Int) {
-  require will_fill(attack.confined_to(zone), routes, limit), limit >= 0
-  claim every defence: Cell { can_fill(attack.after_defence(defence), routes, limit) } by {
+proof fn zone_is_enough(attack: Attack, gap_sets: [Cells], zone: Cells, limit: Int) {
+  require will_fill(attack.confined_to(zone), gap_sets, limit), limit >= 0
+  claim every defence: Cell { can_fill(attack.after_defence(defence), gap_sets, limit) } by {
     confined = attack.confined_to(zone).after_defence(defence)
-    more_room_still_fills(confined, routes, limit, attack.after_defence(defence), limit)
+    more_room_still_fills(confined, gap_sets, limit, attack.after_defence(defence), limit)
   }
 }
 
 // Any other move would be wasted after that defence, and what was left would be a quicker win.
-proof fn winning_moves_are_needed(routes: [Cells], defence: Cell, moves: Int) {
-  require moves > 0, not can_fill(start, routes, moves - 1)
+proof fn winning_moves_are_needed(gap_sets: [Cells], defence: Cell, moves: Int) {
+  require moves > 0, not can_fill(start, gap_sets, moves - 1)
   claim every move: Cell {
-    if fills_by(start, routes, move, moves) and move != defence {
-      any route in routes { route.has(move) and not route.has(defence) }
+    if fills_by(start, gap_sets, move, moves) and move != defence {
+      any gap_set in gap_sets { gap_set.has(move) and not gap_set.has(defence) }
     }
   } by {
     next = start.after_move(move).after_defence(defence)
-    prove can_fill(next, routes, moves - 1)
-    prove every route in routes {
-      if can_reach(route, next, moves - 1) {
-        not route.has(defence) and (route.has(move) or is_as_good(route, next, route, start))
+    prove can_fill(next, gap_sets, moves - 1)
+    prove every gap_set in gap_sets {
+      if can_reach(gap_set, next, moves - 1) {
+        not gap_set.has(defence)
+          and (gap_set.has(move) or is_as_good(gap_set, next, gap_set, start))
       }
     }
 
-    if has_as_good(next, routes, moves - 1, start, routes) {
-      fill_carries_over(next, routes, moves - 1, start, routes, moves - 1)
+    if has_as_good(next, gap_sets, moves - 1, start, gap_sets) {
+      fill_carries_over(next, gap_sets, moves - 1, start, gap_sets, moves - 1)
     }
   }
 }

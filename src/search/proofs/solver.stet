@@ -1,36 +1,36 @@
 // Why the cells that the search leaves out can't begin a win.
 part of solver
 
-proof fn confining_loses_nothing(attack: Attack, routes: Routes, limit: Int) {
+proof fn confining_loses_nothing(attack: Attack, summary: RouteSummary, limit: Int) {
   require every path: List<Cell> {
-    if attack.is_route(path, limit) { routes.includes(path, attack) }
+    if attack.is_route(path, limit) { summary.includes(path, attack) }
   }
 
-  require 1 <= routes.shortest <= limit
+  require 1 <= summary.shortest <= limit
 
-  spec confined = attack.confined_to(routes.cells)
+  spec confined = attack.confined_to(summary.cells)
   claim every moves in 0..=limit {
     if attack.can_connect(moves) { confined.can_connect(moves) }
   } by {
     prove every path: List<Cell> {
       if attack.is_route(path, moves) { keeps_route(attack, confined, path) }
     } by {
-      prove routes.includes(path, attack)
+      prove summary.includes(path, attack)
       prove every cell in path { attack.stones.union(attack.empty).has(cell) }
     }
 
     win_carries_over(attack, moves, confined, moves)
   }
 
-  claim not confined.can_connect(routes.shortest - 1)
+  claim not confined.can_connect(summary.shortest - 1)
 
   prove every path: List<Cell> {
-    if confined.is_route(path, routes.shortest - 1) {
+    if confined.is_route(path, summary.shortest - 1) {
       attack.is_route(path, limit) and confined.gap_count(path) == attack.gap_count(path)
     }
   }
 
-  win_needs_a_route(confined, routes.shortest - 1)
+  win_needs_a_route(confined, summary.shortest - 1)
 }
 
 proof fn is_on_a_route_despite(attack: Attack, move: Cell, defence: Cell, moves: Int) {

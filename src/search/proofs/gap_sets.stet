@@ -1,5 +1,5 @@
-// Why no route is left off the list.
-part of route_lists
+// Why the listed gap sets stand for every route.
+part of gap_sets
 
 // The path leads from the first edge to a cell that's been reached, and has gaps, which are open.
 spec fn is_rest_of_route(
@@ -22,16 +22,16 @@ spec fn keeps_all(before: [Cells], after: [Cells]) -> Bool {
 // The list stands for each route that has this gap next.
 spec fn has_all_through(
   gap: Cell,
-  routes: [Cells],
+  gap_sets: [Cells],
   lister: Lister,
   gaps: Cells,
   beyond: Cells,
   limit: Int,
 ) -> Bool {
-  if lister.from_first[0].has(gap) { return routes.has(gaps.plus(gap)) }
+  if lister.from_first[0].has(gap) { return gap_sets.has(gaps.plus(gap)) }
   every path: List<Cell> {
     if is_rest_of_route(path, lister.attack, Cells.only(gap).neighbors(), beyond, limit - 1) {
-      has_one_along(routes, path, gaps.plus(gap))
+      has_one_along(gap_sets, path, gaps.plus(gap))
     }
   }
 }
@@ -50,7 +50,7 @@ proof fn adding_loses_none(
       has_all_through(gap, after, lister, gaps, beyond, limit)
     }
   } by {
-    prove every route in before { after.has(route) }
+    prove every gap_set in before { after.has(gap_set) }
     prove every path: List<Cell> {
       if has_one_along(before, path, gaps.plus(gap)) { has_one_along(after, path, gaps.plus(gap)) }
     }
@@ -60,7 +60,7 @@ proof fn adding_loses_none(
 // Take the path's first gap in the front. All of the gaps before it are beyond the front.
 proof fn crosses_the_front(
   path: List<Cell>,
-  routes: [Cells],
+  gap_sets: [Cells],
   lister: Lister,
   gaps: Cells,
   reached: Cells,
@@ -74,18 +74,18 @@ proof fn crosses_the_front(
   require is_rest_of_route(path, attack, reached, open, limit), is_front(front, reached, attack)
   require every gap: Cell {
     if front.has(gap) and open.has(gap) and lister.from_first[limit - 1].has(gap) {
-      has_all_through(gap, routes, lister, gaps, open.difference(front), limit)
+      has_all_through(gap, gap_sets, lister, gaps, open.difference(front), limit)
     }
   }
 
-  claim has_one_along(routes, path, gaps)
+  claim has_one_along(gap_sets, path, gaps)
 
   if path.find_where(cell => front.has(cell) and not attack.stones.has(cell)) is some(at) {
     gap = path[at]
     rest = path[..at]
     prove attack.gap_count(path) == attack.gap_count(rest) + 1 + attack.gap_count(path[at + 1..])
     prove lister.from_first[limit - 1].union(attack.stones).has(path[at])
-    prove has_all_through(gap, routes, lister, gaps, open.difference(front), limit)
+    prove has_all_through(gap, gap_sets, lister, gaps, open.difference(front), limit)
     if lister.from_first[0].has(gap) {
       prove is_along(gaps.plus(gap), path, gaps)
     } else {
@@ -100,9 +100,9 @@ proof fn crosses_the_front(
         open.difference(front),
         limit - 1,
       )
-      prove has_one_along(routes, rest, gaps.plus(gap))
-      prove every route in routes {
-        if is_along(route, rest, gaps.plus(gap)) { is_along(route, path, gaps) }
+      prove has_one_along(gap_sets, rest, gaps.plus(gap))
+      prove every gap_set in gap_sets {
+        if is_along(gap_set, rest, gaps.plus(gap)) { is_along(gap_set, path, gaps) }
       }
     }
   } else {
