@@ -5,7 +5,9 @@ import geometry/grid { Cell }
 import geometry/positions { Position }
 import notation/reader { read_record }
 import notation/record { Record }
-import search/analysis { Analyst, Depth }
+import search/analysis { fewest_moves, forced_win, longest_defences, winning_moves }
+import search/attacks { Depth }
+import search/judge { Judge }
 import search/rules { game_at }
 import ./report
 import ./review { review_game }
@@ -92,9 +94,9 @@ fn analyze(position: Position, options: Options) -> Answer {
   }
 
   depth = options.search_depth()
-  var analyst = Analyst(), sections = List<Text>(), is_bad_puzzle = false
+  var judge = Judge(), sections = List<Text>(), is_bad_puzzle = false
   if options.puzzle or options.moves {
-    wins = analyst.winning_moves(position, depth)
+    wins = winning_moves(edit judge, position, depth)
     spec game = game_at(position)
     prove if wins.size == 1 { game.is_only_solution(wins[0].move, depth) }
     prove if wins.size > 1 {
@@ -107,30 +109,30 @@ fn analyze(position: Position, options: Options) -> Answer {
   }
 
   if options.defences {
-    sections.append(defence_sections(edit analyst, position, depth))
+    sections.append(defence_sections(edit judge, position, depth))
   }
 
   if sections.is_empty() {
-    sections.push(report.forced_win(position, depth, analyst.forced_win(position, depth)))
+    sections.push(report.forced_win(position, depth, forced_win(position, depth)))
   }
 
   Answer { text: report.open_game(position) + sections.join("\n"), is_bad_puzzle }
 }
 
 // If the side to move has a win, it's the opponent who defends, against each quickest first move.
-fn defence_sections(edit analyst: Analyst, position: Position, depth: Depth) -> List<Text> {
+fn defence_sections(edit judge: Judge, position: Position, depth: Depth) -> List<Text> {
   proved require not position.is_over()
 
-  quickest = analyst.fewest_moves(position, depth)
-    else return [report.defences(position, depth, analyst.longest_defences(position, depth))]
+  quickest = fewest_moves(edit judge, position, depth)
+    else return [report.defences(position, depth, longest_defences(edit judge, position, depth))]
 
   var sections = List<Text>()
-  for win in analyst.winning_moves(position, quickest) {
+  for win in winning_moves(edit judge, position, quickest) {
     var section = report.headline(position, win)
     if win.moves > 1 {
       next = position.after(win.move)
       prove not game_at(position).after_move(win.move).has_no_defence(win.moves - 2)
-      section += report.defences(next, depth, analyst.longest_defences(next, depth))
+      section += report.defences(next, depth, longest_defences(edit judge, next, depth))
     }
 
     sections.push(section)

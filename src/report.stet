@@ -6,9 +6,9 @@ import notation/diagram { draw, draw_board }
 import notation/names { cell_name, cell_names, player_name }
 import notation/record { Turn }
 import search/analysis {
-  Defences, Depth, WinningMove, are_longest_defences, are_ranked, are_winning_moves,
-  is_quickest_win,
+  Defences, WinningMove, are_longest_defences, are_ranked, are_winning_moves, is_quickest_win,
 }
+import search/attacks { Depth }
 import search/grades { Grade }
 import search/joins { Join, find_join }
 import search/plans { ForcedWin }

@@ -18,6 +18,9 @@ pub const max_depth = 9
 // A number of the attacker's own moves, counting the one that completes the chain.
 pub type Moves = Int where 0 <= it <= max_depth
 
+// The most moves that the winner may take.
+pub type Depth = Int where 1 <= it <= max_depth, "has to be from 1 to 9"
+
 internal data Attack { player: Player, stones: Cells, empty: Cells }
 
 // How a search ends that starts with the defender to move.

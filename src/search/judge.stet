@@ -2,14 +2,14 @@
 //
 // It lists the gap sets and races along them. If there are too many to list, it asks the solver,
 // and confirms a win by racing along just the gap sets in its zone.
+pub module
 
 part proofs/judge
 
 import geometry/bitboard { Cells }
 import geometry/chains { has_won, more_stones_still_win }
 import geometry/grid { Cell }
-import ./analysis { Depth }
-import ./attacks { Attack, more_room_still_wins, was_a_route, win_needs_a_route }
+import ./attacks { Attack, Depth, more_room_still_wins, was_a_route, win_needs_a_route }
 import ./races { Racer, can_fill, fills_by, has_filled, will_fill }
 import ./gap_sets {
   are_all_winning, are_the_gap_sets, has_one_along, list_gap_sets, stand_for_every_route,
@@ -20,9 +20,14 @@ import ./solver { Solver }
 // and then the solver is usually quicker.
 const most_gap_sets_to_list = 10_000
 
-internal type Judge { pub readonly racer: Racer, pub readonly solver: Solver, most_gap_sets: Int }
+// Keeps what it learns from one question for the next.
+pub type Judge {
+  internal readonly racer: Racer,
+  internal readonly solver: Solver,
+  most_gap_sets: Int,
+}
 
-internal fn Judge.new(most_gap_sets: Int = most_gap_sets_to_list) -> Judge {
+pub fn Judge.new(most_gap_sets: Int = most_gap_sets_to_list) -> Judge {
   Judge { racer: Racer(), solver: Solver(), most_gap_sets }
 }
 
