@@ -149,6 +149,6 @@ Apart from the line about bridges, every answer goes by the depth. A win that ta
 |-|-|
 | src/geometry | Cells, 121-bit bitboards, flood fill and bridges |
 | src/notation | Move lists and diagrams, and the record of a game |
-| src/search | The search for a solution (solver.stet), the quicker one behind lists and reviews (judge.stet), the checks of plans and of chains of bridges, and the grades of stones. The rules of the game that the proofs go by are in plans.stet |
+| src/search | The search for a solution (board_search.stet), the quicker one behind lists and reviews (combined_search.stet), the checks of plans and of chains of bridges, and the grades of stones. The rules of the game that the proofs go by are in plans.stet |
 | src/search/proofs | The lemmas behind the search's claims |
 | src | The command, the review of a game, and their wording |

@@ -7,7 +7,7 @@ import notation/reader { read_record }
 import notation/record { Record }
 import search/analysis { fewest_moves, forced_win, longest_defences, winning_moves }
 import search/attacks { Depth }
-import search/judge { Judge }
+import search/combined_search { CombinedSearch }
 import search/rules { game_at }
 import ./report
 import ./review { review_game }
@@ -94,9 +94,9 @@ fn analyze(position: Position, options: Options) -> Answer {
   }
 
   depth = options.search_depth()
-  var judge = Judge(), sections = List<Text>(), is_bad_puzzle = false
+  var search = CombinedSearch(), sections = List<Text>(), is_bad_puzzle = false
   if options.puzzle or options.moves {
-    wins = winning_moves(edit judge, position, depth)
+    wins = winning_moves(edit search, position, depth)
     spec game = game_at(position)
     prove if wins.size == 1 { game.is_only_solution(wins[0].move, depth) }
     prove if wins.size > 1 {
@@ -109,7 +109,7 @@ fn analyze(position: Position, options: Options) -> Answer {
   }
 
   if options.defences {
-    sections.append(defence_sections(edit judge, position, depth))
+    sections.append(defence_sections(edit search, position, depth))
   }
 
   if sections.is_empty() {
@@ -120,19 +120,19 @@ fn analyze(position: Position, options: Options) -> Answer {
 }
 
 // If the side to move has a win, it's the opponent who defends, against each quickest first move.
-fn defence_sections(edit judge: Judge, position: Position, depth: Depth) -> List<Text> {
+fn defence_sections(edit search: CombinedSearch, position: Position, depth: Depth) -> List<Text> {
   proved require not position.is_over()
 
-  quickest = fewest_moves(edit judge, position, depth)
-    else return [report.defences(position, depth, longest_defences(edit judge, position, depth))]
+  quickest = fewest_moves(edit search, position, depth)
+    else return [report.defences(position, depth, longest_defences(edit search, position, depth))]
 
   var sections = List<Text>()
-  for win in winning_moves(edit judge, position, quickest) {
+  for win in winning_moves(edit search, position, quickest) {
     var section = report.headline(position, win)
     if win.moves > 1 {
       next = position.after(win.move)
       prove not game_at(position).after_move(win.move).has_no_defence(win.moves - 2)
-      section += report.defences(next, depth, longest_defences(edit judge, next, depth))
+      section += report.defences(next, depth, longest_defences(edit search, next, depth))
     }
 
     sections.push(section)

@@ -2,7 +2,7 @@
 import geometry/grid { Cell, Player }
 import notation/record { Turn }
 import search/attacks { Depth }
-import search/judge { Judge }
+import search/combined_search { CombinedSearch }
 import search/grades {
   Best, Grade, better_than, can_be_bettered, grade_stone, has_grade, is_best, quickest_wins,
 }
@@ -66,28 +66,28 @@ spec fn is_lasting_win(found: LastingWin?, turns: [Turn], verdicts: [Verdict]) -
 pub fn review_game(turns: [Turn], depth: Depth) -> Review {
   claim is_right_review(result, turns, depth)
 
-  var judge = Judge(), verdicts = List<Verdict>()
+  var search = CombinedSearch(), verdicts = List<Verdict>()
   for at, turn in turns {
     invariant verdicts.size == at
 
-    verdicts.push(verdict_on(edit judge, turn, depth))
+    verdicts.push(verdict_on(edit search, turn, depth))
   }
 
   Review { lasting_win: lasting_win(turns, verdicts), verdicts }
 }
 
-fn verdict_on(edit judge: Judge, turn: Turn, depth: Depth) -> Verdict {
+fn verdict_on(edit search: CombinedSearch, turn: Turn, depth: Depth) -> Verdict {
   claim is_right_verdict(result, turn, depth)
 
   position = turn.position
   match turn.move {
     :stone(cell) => {
-      grade = grade_stone(edit judge, position, cell, depth)
-      :stone(cell, grade, better_than(edit judge, position, grade, depth))
+      grade = grade_stone(edit search, position, cell, depth)
+      :stone(cell, grade, better_than(edit search, position, grade, depth))
     }
     :swap_pieces | :swap_sides => :swap
     :resign if position.victory() is not none => :resignation(none)
-    :resign => :resignation(quickest_wins(edit judge, position, depth))
+    :resign => :resignation(quickest_wins(edit search, position, depth))
   }
 }
 

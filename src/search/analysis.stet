@@ -9,11 +9,11 @@ import geometry/crossing { only_one_player_connects }
 import geometry/grid { Cell }
 import geometry/positions { Position }
 import ./attacks { Attack, Depth, max_depth, more_room_still_wins }
-import ./judge { Judge }
+import ./board_search { BoardSearch }
+import ./combined_search { CombinedSearch }
 import ./planner { write_plan }
 import ./plans { ForcedWin }
 import ./rules { Game, game_at, more_moves_are_enough }
-import ./solver { Solver }
 
 // A first move that wins, and the fewest moves that it needs. It has no plan, since a plan can take
 // over 100 MB, and a list can have over 100 moves.
@@ -85,15 +85,15 @@ pub fn forced_win(position: Position, depth: Depth) -> ForcedWin? {
   attack = Attack(position, position.to_move)
 
   // The replies that a search picks depend on what it has seen before, so a plan gets a new one.
-  var solver = Solver()
-  win = try solver.quickest_win(attack, depth)
-  plan = write_plan(edit solver, attack, win.first_move, win.moves)
+  var search = BoardSearch()
+  win = try search.quickest_win(attack, depth)
+  plan = write_plan(edit search, attack, win.first_move, win.moves)
   ForcedWin.checked(position, plan, win.moves)
     else panic("the search found a win that doesn't hold")
 }
 
 // Returns the fewest moves that the side to move needs to force a win.
-pub fn fewest_moves(edit judge: Judge, position: Position, depth: Depth) -> Depth? {
+pub fn fewest_moves(edit search: CombinedSearch, position: Position, depth: Depth) -> Depth? {
   proved require not has_won(position.stones(position.to_move), position.to_move)
 
   spec game = game_at(position)
@@ -105,11 +105,16 @@ pub fn fewest_moves(edit judge: Judge, position: Position, depth: Depth) -> Dept
 
   proof search_is_exact(position)
   proof more_moves_are_enough(game, depth)
-  judge.fewest_moves(Attack(position, position.to_move), depth)
+  search.fewest_moves(Attack(position, position.to_move), depth)
 }
 
 // The same, for a win that begins with this move.
-pub fn fewest_moves_by(edit judge: Judge, position: Position, move: Cell, depth: Depth) -> Depth? {
+pub fn fewest_moves_by(
+  edit search: CombinedSearch,
+  position: Position,
+  move: Cell,
+  depth: Depth,
+) -> Depth? {
   proved require not has_won(position.stones(position.to_move), position.to_move)
 
   spec game = game_at(position)
@@ -121,18 +126,22 @@ pub fn fewest_moves_by(edit judge: Judge, position: Position, move: Cell, depth:
 
   proof search_is_exact(position)
   attack = Attack(position, position.to_move)
-  quickest = try fewest_moves(edit judge, position, depth)
+  quickest = try fewest_moves(edit search, position, depth)
   for moves in quickest..depth + 1 {
     invariant not game.wins_by(move, moves - 1)
 
-    if judge.winning_moves(attack, Cells.only(move), moves).has(move) { return moves }
+    if search.winning_moves(attack, Cells.only(move), moves).has(move) { return moves }
   }
 
   none
 }
 
 // Returns each first move that wins.
-pub fn winning_moves(edit judge: Judge, position: Position, depth: Depth) -> List<WinningMove> {
+pub fn winning_moves(
+  edit search: CombinedSearch,
+  position: Position,
+  depth: Depth,
+) -> List<WinningMove> {
   proved require not has_won(position.stones(position.to_move), position.to_move)
   claim are_winning_moves(result, position, depth)
 
@@ -140,7 +149,7 @@ pub fn winning_moves(edit judge: Judge, position: Position, depth: Depth) -> Lis
   proof search_is_exact(position)
   proof more_moves_are_enough(game, depth)
   attack = Attack(position, position.to_move)
-  quickest = fewest_moves(edit judge, position, depth) else return []
+  quickest = fewest_moves(edit search, position, depth) else return []
   var wins = List<WinningMove>(), undecided = position.empty_cells()
   for moves in quickest..depth + 1 {
     invariant are_ranked(wins) and are_decided(wins, undecided, position, moves - 1)
@@ -148,7 +157,7 @@ pub fn winning_moves(edit judge: Judge, position: Position, depth: Depth) -> Lis
       if undecided.has(cell) { not game.wins_by(cell, moves - 1) }
     }
 
-    var winning = judge.winning_moves(attack, undecided, moves)
+    var winning = search.winning_moves(attack, undecided, moves)
     while winning.first() is some(move) {
       invariant are_ranked(wins) and are_decided(wins, undecided, position, moves)
       invariant every cell: Cell {
@@ -168,7 +177,7 @@ pub fn winning_moves(edit judge: Judge, position: Position, depth: Depth) -> Lis
 }
 
 // Returns the moves for the side to move that put off the opponent's win the longest.
-pub fn longest_defences(edit judge: Judge, position: Position, depth: Depth) -> Defences {
+pub fn longest_defences(edit search: CombinedSearch, position: Position, depth: Depth) -> Defences {
   proved require not has_won(position.stones(position.to_move.opponent), position.to_move.opponent)
   claim are_longest_defences(result, position, depth)
 
@@ -178,13 +187,13 @@ pub fn longest_defences(edit judge: Judge, position: Position, depth: Depth) -> 
   if holding.is_empty() { return :delay([], 0) }
 
   // A stone never hurts its owner, so every move holds out for as long as a pass would.
-  threat = judge.fewest_moves(attack, depth) else return :escape(holding.list())
+  threat = search.fewest_moves(attack, depth) else return :escape(holding.list())
   for moves in threat..depth + 1 {
     invariant not holding.is_empty()
     invariant every cell: Cell { holding.has(cell) == holds_out(position, cell, moves - 1) }
 
     proof more_time_spoils_no_win(position)
-    still_holding = judge.defences(attack, holding, moves)
+    still_holding = search.defences(attack, holding, moves)
     if still_holding.is_empty() { return :delay(holding.list(), moves) }
     holding = still_holding
   }

@@ -5,27 +5,29 @@ import ./model { Model, no_win, small_position }
 
 test "a win is reported exactly when the model has one, and is as quick" (seed: u32, depth: Depth) {
   position = small_position(seed)
-  var model = Model(position, position.to_move), judge = Judge()
+  var model = Model(position, position.to_move), search = CombinedSearch()
   needed = model.moves_to_win(position.to_move)
   expect forced_win(position, depth)?.moves == (if needed <= depth { needed } else { none })
-  expect fewest_moves(edit judge, position, depth) == (if needed <= depth { needed } else { none })
+  expect fewest_moves(edit search, position, depth) == (if needed <= depth { needed } else { none })
 }
 
 test "the winning moves are the model's, each with its own length" (seed: u32, depth: Depth) {
   position = small_position(seed)
-  var model = Model(position, position.to_move), judge = Judge(), expected = List<(Int, Int)>()
+  var model = Model(position, position.to_move)
+  var search = CombinedSearch()
+  var expected = List<(Int, Int)>()
   for move in position.empty_cells().list() {
     needed = model.moves_to_win_after(move, position.to_move)
     if needed <= depth { expected.push((needed, move)) }
   }
 
-  wins = winning_moves(edit judge, position, depth)
+  wins = winning_moves(edit search, position, depth)
   expect wins.map(win => (win.moves, Int(win.move))) == expected.sorted()
 }
 
 test "the longest defences are the model's" (seed: u32, depth: Depth) {
   position = small_position(seed)
-  var model = Model(position, position.to_move.opponent), judge = Judge()
+  var model = Model(position, position.to_move.opponent), search = CombinedSearch()
   cells = position.empty_cells().list()
   var lengths = Map<Cell, Int>()
   for cell in cells {
@@ -36,7 +38,7 @@ test "the longest defences are the model's" (seed: u32, depth: Depth) {
   most = lengths.values().max() else panic("an unfinished game has an empty cell")
   longest = cells.filter(cell => lengths.get(cell) == most)
   expected: Defences = if most == no_win { :escape(longest) } else { :delay(longest, most) }
-  expect longest_defences(edit judge, position, depth) == expected
+  expect longest_defences(edit search, position, depth) == expected
 }
 
 fn open_position(seed: u32, to_move: Player) -> Position {
@@ -52,24 +54,24 @@ fn open_position(seed: u32, to_move: Player) -> Position {
   Position(black, white, to_move)
 }
 
-test "the race and the solver agree on an open board" (seed: u32, to_move: Player) {
+test "the two searches agree on an open board" (seed: u32, to_move: Player) {
   position = open_position(seed, to_move)
   if position.victory() is not none { return }
-  var racing = Judge(), solving = Judge(0)
-  expect winning_moves(edit racing, position, 5) == winning_moves(edit solving, position, 5)
-  expect longest_defences(edit racing, position, 5) == longest_defences(edit solving, position, 5)
+  var racing = CombinedSearch(), on_board = CombinedSearch(0)
+  expect winning_moves(edit racing, position, 5) == winning_moves(edit on_board, position, 5)
+  expect longest_defences(edit racing, position, 5) == longest_defences(edit on_board, position, 5)
 }
 
 // Checks that the defences take no more searching than it takes to see that nothing is threatened.
 // Each position that's searched is remembered, so that's the measure of the work.
 fn expect_no_search_without_a_threat(black: Cells, white: Cells, defender: Player, depth: Depth) {
-  var plain = Judge(), defending = Judge()
+  var plain = CombinedSearch(), defending = CombinedSearch()
   expect fewest_moves(edit plain, Position(black, white, defender.opponent), depth) is none
 
   position = Position(black, white, defender)
   expect longest_defences(edit defending, position, depth) == :escape(position.empty_cells().list())
-  expect defending.racer.remembered <= plain.racer.remembered
-  expect defending.solver.known.size <= plain.solver.known.size
+  expect defending.race.remembered <= plain.race.remembered
+  expect defending.board.known.size <= plain.board.known.size
 }
 
 fn cells_named(names: Str) -> Cells {
@@ -90,7 +92,7 @@ test "a quiet position isn't searched again for each defence" {
 test "no defence is searched unless there's a threat" (seed: u32, defender: Player) {
   passed = open_position(seed, defender.opponent)
   if passed.victory() is not none { return }
-  var judge = Judge()
+  var search = CombinedSearch()
   for depth in 1..=5 {
     if forced_win(passed, depth) is not none { return }
     expect_no_search_without_a_threat(passed.stones(:black), passed.stones(:white), defender, depth)

@@ -11,7 +11,7 @@ import ./analysis {
   winning_moves,
 }
 import ./attacks { Depth }
-import ./judge { Judge }
+import ./combined_search { CombinedSearch }
 import ./rules { game_at, more_moves_are_enough, only_one_side_wins }
 
 // What a stone does for the side that plays it, best first. A win counts the stone itself, and a
@@ -68,53 +68,63 @@ pub fn Grade.favors(self, mover: Player) -> Player? {
   }
 }
 
-pub fn grade_stone(edit judge: Judge, position: Position, cell: Cell, depth: Depth) -> Grade {
+pub fn grade_stone(
+  edit search: CombinedSearch,
+  position: Position,
+  cell: Cell,
+  depth: Depth,
+) -> Grade {
   proved require not position.is_over() and position.empty_cells().has(cell)
   claim has_grade(position, cell, result, depth)
 
-  if fewest_moves_by(edit judge, position, cell, depth) is some(moves) { return :wins(moves) }
-  loss = fewest_moves(edit judge, position.after(cell), depth) else return :undecided
+  if fewest_moves_by(edit search, position, cell, depth) is some(moves) { return :wins(moves) }
+  loss = fewest_moves(edit search, position.after(cell), depth) else return :undecided
   :loses(loss)
 }
 
 // Returns the best cells, if they're better than a stone that was played with this grade.
-pub fn better_than(edit judge: Judge, position: Position, played: Grade, depth: Depth) -> Best? {
+pub fn better_than(
+  edit search: CombinedSearch,
+  position: Position,
+  played: Grade,
+  depth: Depth,
+) -> Best? {
   proved require not position.is_over()
   proved require any cell: Cell { has_grade(position, cell, played, depth) }
   claim (result is not none) == can_be_bettered(played, position, depth)
   claim if result is some(best) { is_best(best, position, depth) }
 
   proof more_time_spoils_no_win(position)
-  if fewest_moves(edit judge, position, depth) is some(quickest) {
+  if fewest_moves(edit search, position, depth) is some(quickest) {
     if played == :wins(quickest) { return none }
-    return quickest_wins(edit judge, position, depth)
+    return quickest_wins(edit search, position, depth)
   }
 
   if played == :undecided { return none }
-  best = best_defences(edit judge, position, depth)
+  best = best_defences(edit search, position, depth)
   if best.grade == played { none } else { best }
 }
 
 // Returns the best cells, if they win.
-pub fn quickest_wins(edit judge: Judge, position: Position, depth: Depth) -> Best? {
+pub fn quickest_wins(edit search: CombinedSearch, position: Position, depth: Depth) -> Best? {
   proved require not position.is_over()
   claim (result is not none) == game_at(position).can_win(depth)
   claim if result is some(best) { is_best(best, position, depth) and best.grade is :wins(_) }
 
   proof more_time_spoils_no_win(position)
-  quickest = try fewest_moves(edit judge, position, depth)
-  wins = winning_moves(edit judge, position, quickest)
+  quickest = try fewest_moves(edit search, position, depth)
+  wins = winning_moves(edit search, position, quickest)
   Best { grade: :wins(quickest), cells: Cells.of(wins.map(win => win.move)) }
 }
 
 // Returns the best cells for a side that has no win.
-fn best_defences(edit judge: Judge, position: Position, depth: Depth) -> Best {
+fn best_defences(edit search: CombinedSearch, position: Position, depth: Depth) -> Best {
   proved require not position.is_over() and not position.empty_cells().is_empty()
   proved require not game_at(position).can_win(depth)
   claim is_best(result, position, depth)
 
   proof more_moves_are_enough(game_at(position), depth)
-  (grade, cells) = match longest_defences(edit judge, position, depth) {
+  (grade, cells) = match longest_defences(edit search, position, depth) {
     :escape(cells) => (Grade.undecided, cells)
     :delay(cells, moves) => (Grade.loses(moves), cells)
   }

@@ -41,13 +41,13 @@ test "each stone has the model's grade, and is bettered unless it's one of the b
   position = small_position(seed)
   grades = model_grades(position, depth)
   best = model_best(grades)
-  var judge = Judge()
+  var search = CombinedSearch()
   for cell, grade in grades {
-    expect grade_stone(edit judge, position, cell, depth) == grade
-    expect better_than(edit judge, position, grade, depth)
+    expect grade_stone(edit search, position, cell, depth) == grade
+    expect better_than(edit search, position, grade, depth)
       == (if best.cells.has(cell) { none } else { best })
   }
 
-  expect quickest_wins(edit judge, position, depth)
+  expect quickest_wins(edit search, position, depth)
     == (if best.grade is :wins(_) { best } else { none })
 }

@@ -1,9 +1,10 @@
-// Says whether there's a forced win, by treating the game as a race to fill one of a list of
-// gap sets. That's far quicker than solver.stet on a hard position, but it doesn't lead to a plan.
+// Searches for a forced win by treating the game as a race to fill one of a list of gap sets. On a
+// hard position that's far quicker than the board search, but it doesn't lead to a plan.
 //
-// Each win comes with its zone, which is the empty cells that it needs.
+// Each win comes with its zone, which is the empty cells that it needs. The claims here say both
+// that no win is missed and that none is false.
 
-part proofs/races
+part proofs/race_search
 
 import geometry/bitboard { Cells, one_fewer, same_cells, size_is_one }
 import geometry/grid { Cell, cell_count }
@@ -45,7 +46,7 @@ const max_remembered = 10_000_000
 // An answer takes about as much room as this many gap sets, besides those of its race.
 const answer_size = 8
 
-internal type Racer {
+internal type RaceSearch {
   known: Map<Race, Cells?> = Map(),
   pub readonly remembered: Int = 0,  // The size of all that's known, counted in gap sets.
 }
@@ -57,10 +58,10 @@ internal spec fn is_right(answer: Cells?, attack: Attack, gap_sets: [Cells], lim
   can_fill(attack.confined_to(zone), gap_sets, limit)
 }
 
-internal fn Racer.new() -> Racer { Racer {} }
+internal fn RaceSearch.new() -> RaceSearch { RaceSearch {} }
 
 // Returns the zone of a win for an attacker who is to move.
-internal fn Racer.win(edit self, attack: Attack, gap_sets: [Cells], limit: Moves) -> Cells? {
+internal fn RaceSearch.win(edit self, attack: Attack, gap_sets: [Cells], limit: Moves) -> Cells? {
   claim is_right(result, attack, gap_sets, limit)
 
   var left = List<Cells>()
@@ -87,7 +88,7 @@ internal fn Racer.win(edit self, attack: Attack, gap_sets: [Cells], limit: Moves
   @win_from_start(Race { gap_sets: left, limit })
 }
 
-fn Racer.win_from_start(edit self, take race: Race) -> Cells? {
+fn RaceSearch.win_from_start(edit self, take race: Race) -> Cells? {
   proved require race.limit > 0
   claim is_right(result, start, race.gap_sets, race.limit)
 
@@ -102,7 +103,12 @@ fn Racer.win_from_start(edit self, take race: Race) -> Cells? {
 }
 
 // Says whether the attacker wins within `limit` moves when it's the defender's turn.
-internal fn Racer.defend(edit self, attack: Attack, gap_sets: [Cells], limit: Moves) -> Outcome {
+internal fn RaceSearch.defend(
+  edit self,
+  attack: Attack,
+  gap_sets: [Cells],
+  limit: Moves,
+) -> Outcome {
   claim match result {
     :forced(zone) =>
       will_fill(attack, gap_sets, limit) and will_fill(attack.confined_to(zone), gap_sets, limit)
@@ -126,7 +132,7 @@ internal fn Racer.defend(edit self, attack: Attack, gap_sets: [Cells], limit: Mo
   :forced(zone)
 }
 
-fn Racer.win_in_exactly(edit self, gap_sets: [Cells], moves: Moves) -> Cells? {
+fn RaceSearch.win_in_exactly(edit self, gap_sets: [Cells], moves: Moves) -> Cells? {
   proved require moves > 0 and not can_fill(start, gap_sets, moves - 1)
   claim is_right(result, start, gap_sets, moves)
 
@@ -186,7 +192,7 @@ fn spoiler_of(move: Cell, gap_sets: [Cells]) -> Cell? {
   shared.first()
 }
 
-// A winning move has to take this defence's cell, or be on a gap set that avoids it.
+// A winning move has to take this defence's cell, or be in a gap set that avoids it.
 fn moves_despite(gap_sets: [Cells], defence: Cell) -> Cells {
   claim result.has(defence)
   claim every gap_set in gap_sets {

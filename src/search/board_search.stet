@@ -1,12 +1,13 @@
-// The search for forced wins. It's exact: it only leaves out moves that can't change the answer.
+// Searches for a forced win by playing stones on the board. Unlike the race search it sees bridges,
+// so its wins can be written out as plans. It only leaves out moves that can't change the answer.
 //
 // Each win comes with its zone, which is the empty cells that it needs. It would work just the same
 // if the defender held every other cell, so only the defences inside a zone have to be tried.
 //
 // The claims here say that no win is missed. They assume nothing about zones, since skipping a
-// defence can only lead to a false win, which plans.stet or judge.stet would refuse.
+// defence can only lead to a false win, and each win is checked by its plan or by a race.
 
-part proofs/solver
+part proofs/board_search
 
 import geometry/bitboard { Cells }
 import geometry/grid { Cell, cell_count }
@@ -21,7 +22,7 @@ internal data Win { first_move: Cell, moves: Moves, zone: Cells }
 // Forgetting what's known only costs time, and keeps a long search to about 130 MB.
 const max_remembered = 1_000_000
 
-internal type Solver {
+internal type BoardSearch {
   pub readonly known: Map<(Attack, Moves), Win?> = Map(),
   // How much each cell has done for either side so far. The best are tried first.
   merit: [Int; cell_count] = [0; cell_count],
@@ -34,10 +35,10 @@ internal spec fn misses_nothing(answer: Win?, attack: Attack, limit: Int) -> Boo
   1 <= win.moves <= limit and not attack.can_connect(win.moves - 1)
 }
 
-internal fn Solver.new() -> Solver { Solver {} }
+internal fn BoardSearch.new() -> BoardSearch { BoardSearch {} }
 
 // Returns a quickest win for an attacker who is to move, and hasn't yet connected.
-internal fn Solver.quickest_win(edit self, attack: Attack, limit: Moves) -> Win? {
+internal fn BoardSearch.quickest_win(edit self, attack: Attack, limit: Moves) -> Win? {
   proved require not attack.has_connected()
   claim misses_nothing(result, attack, limit)
 
@@ -61,7 +62,7 @@ internal fn Solver.quickest_win(edit self, attack: Attack, limit: Moves) -> Win?
 }
 
 // Says whether the attacker wins within `limit` moves when it's the defender's turn.
-internal fn Solver.defend(edit self, attack: Attack, limit: Moves) -> Outcome {
+internal fn BoardSearch.defend(edit self, attack: Attack, limit: Moves) -> Outcome {
   claim if attack.is_unstoppable(limit) { result is :forced(_) }
 
   var zone = Cells.empty()
@@ -91,7 +92,7 @@ internal fn Solver.defend(edit self, attack: Attack, limit: Moves) -> Outcome {
   :forced(zone)
 }
 
-fn Solver.win_in_exactly(edit self, attack: Attack, moves: Moves) -> Win? {
+fn BoardSearch.win_in_exactly(edit self, attack: Attack, moves: Moves) -> Win? {
   proved require moves > 0 and not attack.can_connect(moves - 1)
   claim misses_nothing(result, attack, moves)
 

@@ -1,5 +1,5 @@
 // Why the cells that the search leaves out can't begin a win.
-part of solver
+part of board_search
 
 proof fn confining_loses_nothing(attack: Attack, summary: RouteSummary, limit: Int) {
   require every path: List<Cell> {

@@ -1,5 +1,5 @@
 // Why the race's answers are right. All of its shortcuts come down to `fill_carries_over`.
-part of races
+part of race_search
 
 // The second gap set is open in `other`, and has no gap there that the first hasn't in `attack`.
 spec fn is_as_good(gap_set: Cells, attack: Attack, second: Cells, other: Attack) -> Bool {

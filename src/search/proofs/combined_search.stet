@@ -1,5 +1,5 @@
-// Why the race along an attack's gap sets has the same result as the attack itself.
-part of judge
+// Why the race for an attack's gap sets has the same result as the attack itself.
+part of combined_search
 
 proof fn race_is_the_game(attack: Attack, gap_sets: [Cells], moves: Int) {
   require are_the_gap_sets(gap_sets, attack, moves), moves >= 0

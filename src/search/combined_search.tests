@@ -8,12 +8,12 @@ test "the answers are the model's, whether or not the gap sets are listed" (
   position = small_position(seed)
   (attacker, cells) = (position.to_move, position.empty_cells())
   attack = Attack(position, attacker)
-  var model = Model(position, attacker), judge = Judge(each(0, most_gap_sets_to_list))
+  var model = Model(position, attacker), search = CombinedSearch(each(0, most_gap_sets_to_list))
   needed = model.moves_to_win(attacker)
-  expect judge.fewest_moves(attack, depth) == (if needed <= depth { needed } else { none })
+  expect search.fewest_moves(attack, depth) == (if needed <= depth { needed } else { none })
 
-  winning = judge.winning_moves(attack, cells, depth)
-  holding = judge.defences(attack, cells, depth)
+  winning = search.winning_moves(attack, cells, depth)
+  holding = search.defences(attack, cells, depth)
   for cell in cells.list() {
     expect winning.has(cell) == (model.moves_to_win_after(cell, attacker) <= depth)
     expect holding.has(cell) == (model.moves_to_win_after(cell, attacker.opponent) > depth)
@@ -24,8 +24,8 @@ test "a position with over a million gap sets is answered without listing them" 
   // Black has every other row, and needs any one cell in each of the six others.
   stones = Cells.of(Cells.all().list().filter(cell => row_of(cell) % 2 == 1))
   attack = Attack { player: :black, stones, empty: Cells.all().difference(stones) }
-  var judge = Judge(most_gap_sets_to_list)
-  expect judge.fewest_moves(attack, 9) == 6
-  expect judge.winning_moves(attack, attack.empty, 6) == attack.empty
-  expect judge.defences(attack, attack.empty, 6).is_empty()
+  var search = CombinedSearch(most_gap_sets_to_list)
+  expect search.fewest_moves(attack, 9) == 6
+  expect search.winning_moves(attack, attack.empty, 6) == attack.empty
+  expect search.defences(attack, attack.empty, 6).is_empty()
 }

@@ -1,38 +1,38 @@
-// Answers the questions behind lists, verdicts and reviews, which need no plan.
+// Chooses between the two searches, for lists, verdicts and reviews, which need no plan.
 //
-// It lists the gap sets and races along them. If there are too many to list, it asks the solver,
-// and confirms a win by racing along just the gap sets in its zone.
+// It lists the gap sets, and gives them to the race search. If there are too many to list, it asks
+// the board search, and confirms a win by a race for just the gap sets in its zone.
 pub module
 
-part proofs/judge
+part proofs/combined_search
 
 import geometry/bitboard { Cells }
 import geometry/chains { has_won, more_stones_still_win }
 import geometry/grid { Cell }
 import ./attacks { Attack, Depth, more_room_still_wins, was_a_route, win_needs_a_route }
-import ./races { Racer, can_fill, fills_by, has_filled, will_fill }
+import ./board_search { BoardSearch }
 import ./gap_sets {
   are_all_winning, are_the_gap_sets, has_one_along, list_gap_sets, stand_for_every_route,
 }
-import ./solver { Solver }
+import ./race_search { RaceSearch, can_fill, fills_by, has_filled, will_fill }
 
 // A game seldom has more than a few thousand. A diagram with long rows of stones can have millions,
-// and then the solver is usually quicker.
+// and then the board search is usually quicker.
 const most_gap_sets_to_list = 10_000
 
 // Keeps what it learns from one question for the next.
-pub type Judge {
-  internal readonly racer: Racer,
-  internal readonly solver: Solver,
+pub type CombinedSearch {
+  internal readonly race: RaceSearch,
+  internal readonly board: BoardSearch,
   most_gap_sets: Int,
 }
 
-pub fn Judge.new(most_gap_sets: Int = most_gap_sets_to_list) -> Judge {
-  Judge { racer: Racer(), solver: Solver(), most_gap_sets }
+pub fn CombinedSearch.new(most_gap_sets: Int = most_gap_sets_to_list) -> CombinedSearch {
+  CombinedSearch { race: RaceSearch(), board: BoardSearch(), most_gap_sets }
 }
 
 // Returns the fewest moves that an attacker who is to move needs.
-internal fn Judge.fewest_moves(edit self, attack: Attack, depth: Depth) -> Depth? {
+internal fn CombinedSearch.fewest_moves(edit self, attack: Attack, depth: Depth) -> Depth? {
   proved require not attack.has_connected()
   claim if result is some(moves) {
     moves <= depth and attack.can_connect(moves) and not attack.can_connect(moves - 1)
@@ -51,7 +51,7 @@ internal fn Judge.fewest_moves(edit self, attack: Attack, depth: Depth) -> Depth
 }
 
 // Returns the candidates that begin a win within `moves`.
-internal fn Judge.winning_moves(
+internal fn CombinedSearch.winning_moves(
   edit self,
   attack: Attack,
   candidates: Cells,
@@ -81,7 +81,12 @@ internal fn Judge.winning_moves(
 }
 
 // Returns the candidates where a defence leaves no win within `moves`.
-internal fn Judge.defences(edit self, attack: Attack, candidates: Cells, moves: Depth) -> Cells {
+internal fn CombinedSearch.defences(
+  edit self,
+  attack: Attack,
+  candidates: Cells,
+  moves: Depth,
+) -> Cells {
   proved require not attack.has_connected()
   claim every cell: Cell {
     result.has(cell) == (candidates.has(cell) and not attack.after_defence(cell).can_connect(moves))
@@ -116,7 +121,12 @@ internal fn Judge.defences(edit self, attack: Attack, candidates: Cells, moves: 
   holding
 }
 
-fn Judge.winning_zone(edit self, attack: Attack, moves: Depth, listed: List<Cells>?) -> Cells? {
+fn CombinedSearch.winning_zone(
+  edit self,
+  attack: Attack,
+  moves: Depth,
+  listed: List<Cells>?,
+) -> Cells? {
   proved require not attack.has_connected()
   proved require if listed is some(gap_sets) { are_the_gap_sets(gap_sets, attack, moves) }
   claim if result is some(zone) {
@@ -127,16 +137,16 @@ fn Judge.winning_zone(edit self, attack: Attack, moves: Depth, listed: List<Cell
 
   if listed is some(gap_sets) {
     proof race_is_the_game(attack, gap_sets, moves)
-    return @racer.win(attack, gap_sets, moves)
+    return @race.win(attack, gap_sets, moves)
   }
 
-  win = try @solver.quickest_win(attack, moves)
+  win = try @board.quickest_win(attack, moves)
   gap_sets = gap_sets_in_zone(attack, win.zone, moves)
   proof filling_connects_anywhere(attack, gap_sets, moves)
-  @racer.win(attack, gap_sets, moves) else panic("the search found a win that doesn't hold")
+  @race.win(attack, gap_sets, moves) else panic("the search found a win that doesn't hold")
 }
 
-fn Judge.wins_by(
+fn CombinedSearch.wins_by(
   edit self,
   attack: Attack,
   move: Cell,
@@ -150,14 +160,14 @@ fn Judge.wins_by(
   next = attack.after_move(move)
   if listed is some(gap_sets) {
     proof first_move_races_alike(attack, gap_sets, move, moves)
-    return @racer.defend(next, gap_sets, moves - 1) is :forced(_)
+    return @race.defend(next, gap_sets, moves - 1) is :forced(_)
   }
 
-  :forced(zone) = @solver.defend(next, moves - 1) else return false
+  :forced(zone) = @board.defend(next, moves - 1) else return false
   gap_sets = gap_sets_in_zone(attack, zone.plus(move), moves)
   proof first_move_races_alike(attack, gap_sets, move, moves)
   :forced(_) =
-    @racer.defend(next, gap_sets, moves - 1) else panic("the search found a win that doesn't hold")
+    @race.defend(next, gap_sets, moves - 1) else panic("the search found a win that doesn't hold")
   true
 }
 
