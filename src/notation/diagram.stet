@@ -10,9 +10,9 @@ pub module
 import geometry/bitboard { Cells }
 import geometry/grid { Cell, Coordinate, Player, cell_at, side }
 import geometry/positions { Position }
+import ./lines { Line }
 import ./names { player_name }
 import ./problems { Problem }
-import ./reader { Line }
 
 const column_header = "a b c d e f g h i j k"
 

@@ -1,10 +1,10 @@
 // Move lists, such as "1. f6 2. swap 3. e7".
 
 import geometry/positions { Position }
+import ./lines { Line }
 import ./names { parse_cell }
 import ./numbering { Numbering }
-import ./problems { Problem }
-import ./reader { Line, Unreadable }
+import ./problems { Problem, Unreadable }
 import ./record { Move, Turn }
 
 // A game that's being replayed from its record.

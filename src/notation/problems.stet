@@ -4,6 +4,15 @@ pub module
 import geometry/grid { Cell, Player }
 import ./names { cell_name, player_name }
 
+pub type Unreadable = no_position | at_line(Int, Problem)
+
+pub fn Unreadable.message(self) -> Text {
+  match self {
+    :no_position => "there's no position in the input"
+    :at_line(number, problem) => "line {number}: {problem.message()}"
+  }
+}
+
 pub type Problem =
   | not_a_move(Text)
   | occupied(Cell)

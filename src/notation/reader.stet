@@ -3,21 +3,10 @@ pub module
 
 import geometry/grid { side }
 import ./diagram { Diagram, could_be_row, is_surely_a_row }
+import ./lines { Line, meaningful_lines, with_plain_spacing }
 import ./move_list { Replay, begins_with_a_move, is_only_numbering, looks_like_moves }
-import ./problems { Problem }
+import ./problems { Unreadable }
 import ./record { Record }
-
-pub type Unreadable = no_position | at_line(Int, Problem)
-
-pub fn Unreadable.message(self) -> Text {
-  match self {
-    :no_position => "there's no position in the input"
-    :at_line(number, problem) => "line {number}: {problem.message()}"
-  }
-}
-
-// `indent` counts the characters that were trimmed from the start of the text.
-internal data Line { number: Int, indent: Int, text: Str }
 
 pub fn read_record(text: Str) -> Record fails Unreadable {
   plain = with_plain_spacing(text)
@@ -67,28 +56,4 @@ fn start_replay(diagram_lines: [Line]) -> Replay {
   position = diagram.position() catch problem { fail Unreadable.at_line(last.number, problem) }
   if diagram.start_of_wrong_lean() is some(number) { fail Unreadable.at_line(number, :wrong_lean) }
   Replay.from_diagram(position)
-}
-
-// CR LF comes first, so that it stays one break.
-const line_breaks: List<Text> = ["\r\n", "\r", "\u{b}", "\u{c}", "\u{85}", "\u{2028}", "\u{2029}"]
-
-// Text that's copied from a web page or a document often has no-break spaces, and line breaks other
-// than LF. A comment that ran past one of those would swallow moves.
-fn with_plain_spacing(text: Str) -> Text {
-  var plain = text.replace("\u{a0}", " ")
-  for line_break in line_breaks { plain = plain.replace(line_break, "\n") }
-  plain
-}
-
-// Leaves out comments, blank lines and a byte-order mark.
-fn meaningful_lines(text: Str) -> List<Line> {
-  var lines = List<Line>()
-  for index, line in text.trim_prefix("\u{feff}").lines() {
-    (content, _) = line.cut('#')
-    if content.is_blank() { continue }
-    indent = content.size - content.trim_start().size
-    lines.push(Line { number: index + 1, indent, text: content.trim() })
-  }
-
-  lines
 }
