@@ -2,10 +2,10 @@
 
 import geometry/positions { Position }
 import ./lines { Line }
-import ./names { parse_cell }
 import ./numbering { Numbering }
 import ./problems { Problem, Unreadable }
 import ./record { Move, Turn }
+import ./tokens { TokenKind, Tokens }
 
 // A game that's being replayed from its record.
 internal type Replay {
@@ -16,30 +16,26 @@ internal type Replay {
   has_resigned: Bool = false,
 }
 
-// A word such as "12.f6", "12...f6", "12." or "f6", in its parts. The name may be empty.
-internal data Word { line: Int, text: Str, number: Int?, has_dots: Bool, name: Str }
-
-const separators = ascii_set(" \t,;")
-
 // Tells a line of moves, even a mistyped one, from a line of a diagram.
 internal fn looks_like_moves(line: Line) -> Bool {
   for at in 1..line.text.size {
     if line.text[at - 1].is_letter() and line.text[at].is_digit() { return true }
   }
 
-  split_words([line]).any(word => parse_move(word.name) is not none)
+  Tokens([line]).any(token => token.kind is :move(_))
 }
 
 // Returns true if the line's first word, apart from any numbers, is a move.
 internal fn begins_with_a_move(line: Line) -> Bool {
-  words = split_words([line])
-  first = words.first_where(word => not word.name.is_empty()) else return false
-  parse_move(first.name) is not none
+  lines = [line]
+  first =
+    Tokens(lines).first_where(token => token.kind is :move(_) | :bad_move(_)) else return false
+  first.kind is :move(_)
 }
 
 // Returns true if the line has nothing but move numbers and separators.
 internal fn is_only_numbering(line: Line) -> Bool {
-  split_words([line]).all(word => word.name.is_empty())
+  Tokens([line]).all(token => token.kind is :number(_, _) | :bad_dots(_))
 }
 
 internal fn Replay.from_opening() -> Replay {
@@ -52,27 +48,21 @@ internal fn Replay.from_diagram(position: Position) -> Replay {
 
 // Plays each move of a move list.
 internal fn Replay.play_lines(edit self, lines: [Line]) {
-  words = split_words(lines)
-  for word in words {
-    @play_word(word) catch problem { fail Unreadable.at_line(word.line, problem) }
-  }
-
-  last = words.last_where(word => word.number is not none or not word.name.is_empty()) else return
-  if last.has_dots and last.name.is_empty() and last.number is some(number) {
-    fail Unreadable.at_line(last.line, :misplaced_dots(number))
+  for token in Tokens(lines) {
+    @play_token(token.kind) catch problem { fail Unreadable.at_line(token.line, problem) }
   }
 }
 
-fn Replay.play_word(edit self, word: Word) {
-  if word.number is some(number) {
-    @numbering.add_number(number, word.has_dots)
-  } else if word.has_dots {
-    fail Problem.not_a_move(word.text)
+fn Replay.play_token(edit self, kind: TokenKind) {
+  match kind {
+    :number(number, has_dots) => @numbering.add_number(number, has_dots)
+    :bad_dots(problem) => fail problem
+    :move(move) => {
+      @play(move)
+      @numbering.add_move()
+    }
+    :bad_move(word) => fail Problem.not_a_move(word)
   }
-
-  if word.name.is_empty() { return }
-  @play(parse_move(word.name) else fail Problem.not_a_move(word.text))
-  @numbering.add_move()
 }
 
 // Nothing may follow a resignation, and only a resignation may follow a win.
@@ -123,50 +113,4 @@ fn Replay.play(edit self, move: Move) {
   }
 
   @turns.push(Turn(before, move))
-}
-
-fn split_words(lines: [Line]) -> List<Word> {
-  var words = List<Word>()
-  for line in lines {
-    for text in line.text.split_in(separators) {
-      if text.is_empty() { continue }
-      var word = parse_word(text, line.number)
-
-      // The dots of "12. ..." belong to the number, even across a line break.
-      if word.has_dots and word.number is none and edit words.last() is some(previous) {
-        if previous.number is not none and not previous.has_dots and previous.name.is_empty() {
-          (previous.has_dots, word.has_dots) = (true, false)
-        }
-      }
-
-      words.push(word)
-    }
-  }
-
-  words
-}
-
-fn parse_word(text: Str, line: Int) -> Word {
-  (digits, after_dot) = text.cut('.')
-  number: Int? = digits.parse_digits(10)
-  if after_dot is some(rest) and (number is not none or digits.is_empty()) {
-    if rest.strip_prefix("..") is some(name) {
-      return Word { line, text, number, has_dots: true, name }
-    }
-
-    if number is not none {
-      return Word { line, text, number, has_dots: false, name: rest }
-    }
-  }
-
-  Word { line, text, number: none, has_dots: false, name: text }
-}
-
-fn parse_move(word: Str) -> Move? {
-  match word.lower_ascii()[..] {
-    "swap" | "swap-pieces" => :swap_pieces
-    "swap-sides" => :swap_sides
-    "resign" => :resign
-    else => :stone(try parse_cell(word))
-  }
 }
