@@ -55,14 +55,13 @@ internal fn Diagram.start_of_wrong_lean(self) -> Int? {
 }
 
 fn Diagram.add_row(edit self, line: Line) {
-  (marks, labels) = split_labels(line.text)
-  if marks.chars.first_where(mark => not is_mark(mark)) is some(mark) {
-    fail Problem.unknown_mark(mark)
-  }
+  written = RowText(line.text)
+  marks = written.marks
+  if written.unknown_mark() is some(mark) { fail Problem.unknown_mark(mark) }
 
   row = Coordinate.of(@row_count) else fail Problem.too_many_rows
   if marks.size != side { fail Problem.wrong_row_length(marks.size) }
-  if labels.any(label => label.to_int() != row + 1) { fail Problem.wrong_row_number(row + 1) }
+  if not written.fits_number(row + 1) { fail Problem.wrong_row_number(row + 1) }
 
   for column in 0..side {
     match marks[column].lower_ascii() {
@@ -79,34 +78,35 @@ fn Diagram.add_row(edit self, line: Line) {
   @row_count += 1
 }
 
-// A move and its number can pass for a few marks, even if it's mistyped as "1....b2".
-const most_marks_in_a_move = 5
-
-// Returns true if the line has only marks and row numbers, and too many marks to be a move.
-internal fn is_surely_a_row(line: Str) -> Bool {
-  (marks, _) = split_labels(line)
-  marks.size > most_marks_in_a_move and marks.chars.all(mark => is_mark(mark))
+// A line taken as a row, whether or not it's a good one.
+internal type RowText {
+  pub readonly marks: Text,  // with no space between them
+  labels: [Str; 2],          // the digits at each end, if any
 }
 
-// Returns true if the line has only marks, however few, and no number but this one.
-internal fn could_be_row(line: Str, number: Int) -> Bool {
-  (marks, labels) = split_labels(line)
-  marks.chars.all(mark => is_mark(mark)) and labels.all(label => label.to_int() == number)
-}
-
-fn is_mark(mark: Char) -> Bool { "xbow.".contains("{mark.lower_ascii()}") }
-
-// Returns a row's marks with no space between them, and any row numbers at its two ends.
-fn split_labels(line: Str) -> (Text, List<Str>) {
-  marks = line.trim_chars(digits)
+internal fn RowText.new(line: Str) -> RowText {
   start = line.skip(0, digits)
-  labels = [line[..start], line[start + marks.size..]].filter(label => not label.is_empty())
-  (marks.words().list().join(""), labels)
+  spaced = line.trim_chars(digits)
+  RowText { marks: without_spaces(spaced), labels: [line[..start], line[start + spaced.size..]] }
+}
+
+internal fn RowText.unknown_mark(self) -> Char? {
+  @marks.chars.first_where(mark => mark.lower_ascii() is not 'x' | 'b' | 'o' | 'w' | '.')
+}
+
+internal fn RowText.fits_number(self, number: Int) -> Bool {
+  @labels.all(label => label.is_empty() or label.to_int() == number)
 }
 
 const digits = ascii_set("0123456789")
 
-fn squeeze(line: Str) -> Text { line.lower_ascii().words().list().join("") }
+fn squeeze(line: Str) -> Text { without_spaces(line).lower_ascii() }
+
+fn without_spaces(text: Str) -> Text {
+  var joined = ""
+  for word in text.words() { joined.add(word) }
+  joined
+}
 
 fn parse_turn(squeezed: Str) -> Player? {
   sentence = squeezed.trim_suffix(".")

@@ -16,28 +16,6 @@ internal type Replay {
   has_resigned: Bool = false,
 }
 
-// Tells a line of moves, even a mistyped one, from a line of a diagram.
-internal fn looks_like_moves(line: Line) -> Bool {
-  for at in 1..line.text.size {
-    if line.text[at - 1].is_letter() and line.text[at].is_digit() { return true }
-  }
-
-  Tokens([line]).any(token => token.kind is :move(_))
-}
-
-// Returns true if the line's first word, apart from any numbers, is a move.
-internal fn begins_with_a_move(line: Line) -> Bool {
-  lines = [line]
-  first =
-    Tokens(lines).first_where(token => token.kind is :move(_) | :bad_move(_)) else return false
-  first.kind is :move(_)
-}
-
-// Returns true if the line has nothing but move numbers and separators.
-internal fn is_only_numbering(line: Line) -> Bool {
-  Tokens([line]).all(token => token.kind is :number(_, _) | :bad_dots(_))
-}
-
 internal fn Replay.from_opening() -> Replay {
   Replay { position: Position.opening(), numbering: Numbering.from_opening() }
 }
