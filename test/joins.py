@@ -1,13 +1,12 @@
 #!/usr/bin/env python3
 """Checks the line about who is joined by bridges, against a model that shares no code with it."""
 import collections
-import os
 import random
 import re
-import subprocess
 
 from reference import AROUND, EDGES, GAMES, NAMES, OPPONENT, empty_cells, route, sides
 from solutions import random_game
+from support.program import run
 
 START, GOAL = "first edge", "last edge"
 
@@ -68,12 +67,11 @@ def leads_across(bridges, linked):
         reached = [far for near in reached for far, by in linked[near] if by == bridge]
 
 
-def printed_line(text, *options, timeout=60):
-    command = [os.environ["PROGRAM"], *options]
-    result = subprocess.run(command, input=text, capture_output=True, text=True, timeout=timeout)
-    assert result.stderr == "" and result.returncode in {0, int("--puzzle" in options)}, text
-    lines = re.findall(r".*joined.*\n", result.stdout)
-    assert len(lines) <= 1 and all(f"won yet.\n{line}" in result.stdout for line in lines), text
+def joined_line(result):
+    """Returns the line about bridges, or "" if there's none."""
+    output = result.output
+    lines = re.findall(r".*joined.*\n", output)
+    assert len(lines) <= 1 and all(f"won yet.\n{line}" in output for line in lines), output
     return "".join(lines)
 
 
@@ -82,7 +80,7 @@ def check(stones, to_move, timeout=60):
     marks = {cell: mark for mark, name in zip("XO", EDGES) for cell in stones[name]}
     rows = ["".join(marks.get(cell, ".") for cell in NAMES[at:][:11]) for at in range(0, 121, 11)]
     text = "\n".join([*rows, f"{to_move} to move"])
-    line = printed_line(text, "--depth", "1", timeout=timeout)
+    line = joined_line(run(text, "--depth", 1, timeout=timeout))
     if any(route(player, stones[player], (), 0) == () for player in EDGES):
         assert line == "", text
         return line, "won"
@@ -109,11 +107,10 @@ def check_game(played):
     """The line goes by the position alone."""
     player, own, theirs = sides(played)
     line, _ = check({player: own, OPPONENT[player]: theirs}, player)
-    game = " ".join(played)
     for options in ["-d 4", "--puzzle", "--moves --defences", "--review -d 1"]:
-        assert printed_line(game, *options.split()) == line, (game, options)
-    longer = f"{game} {empty_cells(own, theirs)[0]}"
-    assert printed_line(longer, "--before", str(len(played) + 1), "-d", "2") == line, game
+        assert joined_line(run(played, *options.split())) == line, (played, options)
+    longer = [*played, empty_cells(own, theirs)[0]]
+    assert joined_line(run(longer, "--before", len(longer), "-d", 2)) == line, played
 
 
 def random_stones(rng):

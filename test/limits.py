@@ -1,40 +1,29 @@
 #!/usr/bin/env python3
 """Checks the time and memory that the built program needs for its hardest questions."""
-import os
+import math
 import random
-import subprocess
 
 from reference import NAMES, OPPONENT, route, sides
+from support.program import run
 
 MOST_BYTES = 1_000_000_000
 
 
-def run(game, *options, most_seconds=None):
+def check_limits(game, *options, most_seconds=math.inf):
     """Returns what's printed, once the run has been found to be within the limits."""
-    command = [os.environ["PROGRAM"], *map(str, options)]
-    pipe = subprocess.PIPE
-    with subprocess.Popen(command, stdin=pipe, stdout=pipe, text=True) as program:
-        program.stdin.write(game)
-        program.stdin.close()
-        output = program.stdout.read()
-        _, status, usage = os.wait4(program.pid, 0)
-
-    assert os.waitstatus_to_exitcode(status) in ([0, 1] if "--puzzle" in options else [0]), game
-    assert usage.ru_maxrss * 1024 < MOST_BYTES, (game, options, f"{usage.ru_maxrss // 1024} MB")
-
-    # The processor's time doesn't depend on what else is running.
-    seconds = usage.ru_utime + usage.ru_stime
-    assert most_seconds is None or seconds <= most_seconds, (game, options, f"{seconds:.0f} s")
-    return output
+    result = run(game, *options, timeout=None)
+    assert result.peak_bytes < MOST_BYTES, (game, options, f"{result.peak_bytes:,} bytes")
+    assert result.seconds <= most_seconds, (game, options, f"{result.seconds:.0f} s")
+    return result.output
 
 
 def check_long_lists():
     """Each has 107 winning moves, and most of them have a solution of many thousands of lines."""
-    verdict = run("f7 d7 h6 k2 i4 c7 h3 g5 g2 f1 e9 h9 c10 c11", "--puzzle", "--depth", 9)
+    verdict = check_limits("f7 d7 h6 k2 i4 c7 h3 g5 g2 f1 e9 h9 c10 c11", "--puzzle", "--depth", 9)
     assert "has more than one solution. Black has 107 winning moves" in verdict
     assert "in 8 moves: g1 h1 i1 h2 i2 j2 g3 i3 h4 h5 i5 g6 g7 e8 f8 d10 e10 b11 d11\n" in verdict
 
-    moves = run("f7 e7 g8 e8 h9 d8 g5 g3 i4 i5 j2 c7 i10 h11", "--moves", "--depth", 9)
+    moves = check_limits("f7 e7 g8 e8 h9 d8 g5 g3 i4 i5 j2 c7 i10 h11", "--moves", "--depth", 9)
     assert "Black has 107 winning moves" in moves
     assert "in 8 moves: j1 k1 i3 j3 h4 h5 f6 g6 g7 f8 h8 g9 f10 g10 h10 g11 i11\n" in moves
 
@@ -66,8 +55,8 @@ def bridged_game(rng):
 
 
 def check_deep_questions(played):
-    run(" ".join(played), "--moves", "--puzzle", "--defences", "--depth", 9)
-    run(" ".join(played), "--review", "--depth", 9)
+    check_limits(played, "--moves", "--puzzle", "--defences", "--depth", 9)
+    check_limits(played, "--review", "--depth", 9)
 
 
 # In each, a threat is overlooked for many moves, and few of the defences against it hold.
@@ -82,7 +71,7 @@ SLOW_GAMES = [
 
 
 def review(game):
-    return run(game, "--review", most_seconds=30)
+    return check_limits(game, "--review", most_seconds=30)
 
 
 def check_slow_games():
@@ -90,14 +79,14 @@ def check_slow_games():
     lines = review(first).splitlines()
     assert "  45. Black k6 (loses in 5), best: h8 j8 (loses in 7)" in lines
     assert lines[-1] == "White has a forced win from move 51 on."
-    assert run(first, "--before", 46, "--puzzle", "--depth", 5).endswith(
+    assert check_limits(first, "--before", 46, "--puzzle", "--depth", 5).endswith(
         "The puzzle is sound: j8 is the only first move that wins within 5 moves.\n"
     )
 
     lines = review(second).splitlines()
     assert "  42. White b10 (loses in 6), best: e1 e2 e3 e4 c6 d6 (undecided)" in lines
     assert lines[-1] == "Black has a forced win from move 60 on."
-    assert run(second, "--review", "--depth", 4).endswith(
+    assert check_limits(second, "--review", "--depth", 4).endswith(
         "Mistakes, looking 4 moves ahead:\n"
         "  19. Black b11 (undecided), best: f11 (wins in 3)\n"
         "The game is undecided at that depth.\n"
@@ -117,7 +106,7 @@ def overlooked_threat(rng):
 
 if __name__ == "__main__":
     for seed in range(20):
-        review(" ".join(overlooked_threat(random.Random(seed))))
+        review(overlooked_threat(random.Random(seed)))
     check_slow_games()
     check_long_lists()
     for seed in range(6):

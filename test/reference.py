@@ -4,9 +4,9 @@
 The Stet tests' model needs a nearly full board. These positions are open, as real ones are.
 """
 import functools
-import os
 import re
-import subprocess
+
+from support.program import run
 
 NAMES = [f"{column}{row}" for row in range(1, 12) for column in "abcdefghijk"]
 STEPS = [(-1, 0), (-1, 1), (0, -1), (0, 1), (1, -1), (1, 0)]
@@ -21,9 +21,6 @@ AROUND = {
 }
 EDGES = {"Black": (NAMES[:11], NAMES[110:]), "White": (NAMES[::11], NAMES[10::11])}
 OPPONENT = {"Black": "White", "White": "Black"}
-
-# What comes before the answer to an unfinished game.
-UNFINISHED = r"Nobody has won yet\.\n(?:\w+ is joined by bridges, .*\n)?"
 
 
 def route(player, own, theirs, limit):
@@ -102,13 +99,6 @@ def play_out(node, player, own, theirs, moves):
         play_out(reply, player, own, theirs | {defence}, moves - 1)
 
 
-def run(game, depth, *options, exit_code=0):
-    command = [os.environ["PROGRAM"], "--depth", str(depth), *options]
-    result = subprocess.run(command, input=game, capture_output=True, text=True)
-    assert result.returncode == exit_code, (game, result.returncode, result.stderr)
-    return re.split(UNFINISHED, result.stdout)[1]
-
-
 def cells_in(text):
     return set(re.findall(r"\b[a-k]\d+\b", text))
 
@@ -129,15 +119,18 @@ def check(game, depth):
             if holds(player, own | {cell}, theirs, moves - 1):
                 expected.setdefault(moves, set()).add(cell)
                 break
-    listed = re.findall(r"  in (\d) moves?: (.*)", run(game, depth, "--moves"))
+    listed = re.findall(r"  in (\d) moves?: (.*)", run(game, "--depth", depth, "--moves").answer())
     assert {int(moves): cells_in(cells) for moves, cells in listed} == expected, game
 
     first_moves = set().union(*expected.values())
-    verdict = run(game, depth, "--puzzle", exit_code=int(len(first_moves) != 1))
+    puzzle = run(game, "--depth", depth, "--puzzle")
+    assert puzzle.exit_code == int(len(first_moves) != 1), game
+    verdict = puzzle.answer()
     opening = {0: "has no solution", 1: "is sound"}.get(len(first_moves), "has more than one")
     assert verdict.startswith(f"The puzzle {opening}") and cells_in(verdict) == first_moves, game
 
-    solution, defences = run(game, depth), run(game, depth, "--defences")
+    solution = run(game, "--depth", depth).answer()
+    defences = run(game, "--depth", depth, "--defences").answer()
     if not expected:
         assert "no forced win" in solution, game
         check_defences(defences, game, depth)

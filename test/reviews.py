@@ -1,10 +1,9 @@
 #!/usr/bin/env python3
 """Checks whole printed reviews, against reference.py's player and against what --before says."""
-import os
 import re
-import subprocess
 
-from reference import GAMES, NAMES, OPPONENT, UNFINISHED, cells_in, empty_cells, holds, sides, wins
+from reference import GAMES, NAMES, OPPONENT, cells_in, empty_cells, holds, sides, wins
+from support.program import run
 
 UNDECIDED = "undecided"
 BEST_FIRST = [
@@ -12,15 +11,6 @@ BEST_FIRST = [
     UNDECIDED,
     *(f"loses in {moves}" for moves in range(9, 0, -1)),
 ]
-
-
-def run(played, *options):
-    """Returns what's printed below the final position. Nothing here may take minutes."""
-    command = [os.environ["PROGRAM"], *map(str, options)]
-    result = subprocess.run(
-        command, input=" ".join(played), capture_output=True, text=True, check=True, timeout=60
-    )
-    return re.split(rf"{UNFINISHED}|Chain: .*\n", result.stdout)[1]
 
 
 def write_review(played, depth, judge):
@@ -57,27 +47,30 @@ def check_with_reference(played, depth):
         best = min(grades.values(), key=BEST_FIRST.index)
         return grades[played[at]], best, [cell for cell in grades if grades[cell] == best]
 
-    assert run(played, "--review", "-d", depth) == write_review(played, depth, judge), played
+    review = run(played, "--review", "-d", depth).answer()
+    assert review == write_review(played, depth, judge), played
 
 
 def check_with_before(played):
     """Both options are left at their default depth."""
 
     def judge(at):
-        listed = re.findall(r"  in (\d) moves?: (.*)", run(played, "--before", at + 1, "--moves"))
+        before = run(played, "--before", at + 1, "--moves").answer()
+        listed = re.findall(r"  in (\d) moves?: (.*)", before)
         winning = [(f"wins in {moves}", cells_in(cells)) for moves, cells in listed]
         grade = next((grade for grade, cells in winning if played[at] in cells), None)
         if grade is None:
-            loss = re.match(r"\w+ wins in (\d)", run(played + ["resign"], "--before", at + 2))
+            after = run(played + ["resign"], "--before", at + 2).answer()
+            loss = re.match(r"\w+ wins in (\d)", after)
             grade = f"loses in {loss[1]}" if loss else UNDECIDED
         if winning:
             return grade, *winning[0]
 
-        defences = run(played, "--before", at + 1, "--defences")
+        defences = run(played, "--before", at + 1, "--defences").answer()
         delay = re.search(r"then needs (\d)", defences)
         return grade, f"loses in {delay[1]}" if delay else UNDECIDED, cells_in(defences)
 
-    assert run(played, "--review") == write_review(played, 7, judge), played
+    assert run(played, "--review").answer() == write_review(played, 7, judge), played
 
 
 # An ordinary game of 60 moves, with mistakes by both sides.

@@ -10,7 +10,8 @@ import itertools
 import random
 import re
 
-from reference import AROUND, EDGES, NAMES, OPPONENT, empty_cells, route, run, sides
+from reference import AROUND, EDGES, NAMES, OPPONENT, empty_cells, route, sides
+from support.program import run
 
 CELL = r"[a-k]\d+"
 EDGE_CELLS = {
@@ -91,7 +92,7 @@ def check_line(line, player, own, free, moves, ends):
 def check(played, depth):
     """Returns the length of the win that's printed, or None."""
     player, own, theirs = sides(played)
-    output = run(" ".join(played), depth)
+    output = run(played, "--depth", depth).answer()
     if output == f"{player} has no forced win within {depth} moves.\n":
         return None
 
