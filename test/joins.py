@@ -4,8 +4,9 @@ import collections
 import random
 import re
 
-from reference import AROUND, EDGES, GAMES, NAMES, OPPONENT, empty_cells, route, sides
-from solutions import random_game
+from support.board import AROUND, EDGES, NAMES, OPPONENT, empty_cells, sides
+from support.games import GAMES, random_game
+from support.model import gap_set
 from support.program import run
 
 START, GOAL = "first edge", "last edge"
@@ -81,7 +82,7 @@ def check(stones, to_move, timeout=60):
     rows = ["".join(marks.get(cell, ".") for cell in NAMES[at:][:11]) for at in range(0, 121, 11)]
     text = "\n".join([*rows, f"{to_move} to move"])
     line = joined_line(run(text, "--depth", 1, timeout=timeout))
-    if any(route(player, stones[player], (), 0) == () for player in EDGES):
+    if any(gap_set(player, stones[player], (), 0) == () for player in EDGES):
         assert line == "", text
         return line, "won"
 

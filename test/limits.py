@@ -3,7 +3,8 @@
 import math
 import random
 
-from reference import NAMES, OPPONENT, route, sides
+from support.board import NAMES, OPPONENT, sides
+from support.model import gap_set
 from support.program import run
 
 MOST_BYTES = 1_000_000_000
@@ -98,8 +99,8 @@ def overlooked_threat(rng):
     played = rng.choice(SLOW_GAMES).split()[: rng.randrange(36, 48)]
     while len(played) < 60:
         player, own, theirs = sides(played)
-        routes = [route(player, own, theirs, 9), route(OPPONENT[player], theirs, own, 9)]
-        avoided = {*played, *(cell for cells in routes for cell in cells or ())}
+        gaps = [gap_set(player, own, theirs, 9), gap_set(OPPONENT[player], theirs, own, 9)]
+        avoided = {*played, *(cell for cells in gaps for cell in cells or ())}
         played.append(rng.choice([cell for cell in NAMES if cell not in avoided]))
     return played
 

@@ -1,8 +1,10 @@
 #!/usr/bin/env python3
-"""Checks whole printed reviews, against reference.py's player and against what --before says."""
+"""Checks whole printed reviews, against the model and against what --before says."""
 import re
 
-from reference import GAMES, NAMES, OPPONENT, cells_in, empty_cells, holds, sides, wins
+from support.board import NAMES, OPPONENT, cells_in, empty_cells, sides
+from support.games import GAMES
+from support.model import holds, wins
 from support.program import run
 
 UNDECIDED = "undecided"
@@ -32,7 +34,7 @@ def write_review(played, depth, judge):
     return text + f"{favored[-1]} has a forced win from move {since + 1} on.\n"
 
 
-def check_with_reference(played, depth):
+def check_with_model(played, depth):
     def grade(cell, player, own, theirs):
         for moves in range(1, depth + 1):
             if holds(player, own | {cell}, theirs, moves - 1):
@@ -81,6 +83,6 @@ WHOLE_GAME = """
 
 if __name__ == "__main__":
     for _, game in GAMES[2:4]:
-        check_with_reference(game.split(), 3)
-    check_with_reference(WHOLE_GAME.split(), 2)
+        check_with_model(game.split(), 3)
+    check_with_model(WHOLE_GAME.split(), 2)
     check_with_before(WHOLE_GAME.split())

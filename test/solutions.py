@@ -1,7 +1,7 @@
 #!/usr/bin/env python3
 """Reads printed solutions of every length, and checks that the words themselves win.
 
-The proved check sees a plan, but the user sees this text. reference.py plays short solutions out a
+The proved check sees a plan, but the user sees this text. answers.py plays short solutions out a
 defence at a time. These are too long for that, so each line is checked once, with the defender
 holding every cell that could have led to it.
 """
@@ -10,7 +10,9 @@ import itertools
 import random
 import re
 
-from reference import AROUND, EDGES, NAMES, OPPONENT, empty_cells, route, sides
+from support.board import AROUND, EDGES, OPPONENT, empty_cells, sides
+from support.games import random_game
+from support.model import gap_set
 from support.program import run
 
 CELL = r"[a-k]\d+"
@@ -76,7 +78,7 @@ def check_line(line, player, own, free, moves, ends):
         for bridge in line.bridges:
             check_bridge(bridge, ends[bridge], player, own)
         for filling in itertools.product(*line.bridges):
-            assert route(player, own.union(filling), (), 0) == ()
+            assert gap_set(player, own.union(filling), (), 0) == ()
 
     if line.below:
         *replies, otherwise = line.below
@@ -104,20 +106,6 @@ def check(played, depth):
     free = frozenset(empty_cells(own, theirs))
     assert check_line(first, player, own, free, int(moves), ends) == set(ends)
     return int(moves)
-
-
-def random_game(seed):
-    """Yields each position of a game in which both sides play on or beside a shortest route."""
-    rng = random.Random(seed)
-    played = rng.sample(NAMES, 6)
-    while True:
-        player, own, theirs = sides(played)
-        routes = [route(player, own, theirs, 121), route(OPPONENT[player], theirs, own, 121)]
-        if not all(routes):
-            return
-        yield played
-        cell = rng.choice(rng.choice(routes))
-        played = played + [rng.choice([c for c in [cell, *AROUND[cell]] if c not in played])]
 
 
 # Wins in 8 and 9 for each side. A search that deep can take a minute, and these are quick ones.
