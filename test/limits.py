@@ -105,7 +105,15 @@ def overlooked_threat(rng):
     return played
 
 
+def check_long_record():
+    """Keeping every word of these 30 MB would take 800 MB."""
+    result = run("1. " * 10_000_000 + "f6")
+    assert result.output == run("f6").output
+    assert result.peak_bytes < 270_000_000, f"{result.peak_bytes:,} bytes"
+
+
 if __name__ == "__main__":
+    check_long_record()
     for seed in range(20):
         review(overlooked_threat(random.Random(seed)))
     check_slow_games()
