@@ -1,26 +1,20 @@
 import random
 import ./grid { cell_at, cell_count }
 
-fn stones_at(cells: [Cell]) -> Cells {
-  var stones = Cells.empty()
-  for cell in cells { stones = stones.plus(cell) }
-  stones
-}
-
 test "a column wins for Black alone, and a row for White alone" {
   line: Int = each(0..11)
   column = List.filled_by(11, i => cell_at(i, line))
   row = List.filled_by(11, i => cell_at(line, i))
-  expect winning_chain(stones_at(column), :black) == column
-  expect winning_chain(stones_at(column), :white) == none
-  expect winning_chain(stones_at(row), :white) == row
-  expect winning_chain(stones_at(row), :black) == none
+  expect winning_chain(Cells.of(column), :black) == column
+  expect winning_chain(Cells.of(column), :white) == none
+  expect winning_chain(Cells.of(row), :white) == row
+  expect winning_chain(Cells.of(row), :black) == none
 }
 
 test "the short diagonal is a chain, and the long one isn't" {
   player = each(Player.all)
-  expect winning_chain(stones_at(List.filled_by(11, i => cell_at(i, 10 - i))), player) is not none
-  expect winning_chain(stones_at(List.filled_by(11, i => cell_at(i, i))), player) is none
+  expect winning_chain(Cells.of(List.filled_by(11, i => cell_at(i, 10 - i))), player) is not none
+  expect winning_chain(Cells.of(List.filled_by(11, i => cell_at(i, i))), player) is none
 }
 
 test "the two side columns aren't joined around the back of the board" {

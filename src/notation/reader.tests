@@ -3,8 +3,11 @@ import geometry/bitboard { Cells }
 import geometry/grid { Cell, Player }
 import geometry/positions { Position }
 import ./diagram { draw }
-
-fn read_position(text: Str) -> Position { read_record(text).final_position }
+import ./reading { blamed_line, marks_of, read_position }
+import ./writing {
+  Marks, diagram_with, one_of, random_game, random_marks, random_moves, write_game, write_mark,
+  write_move, write_row, write_rows,
+}
 
 test "a move list may have several lines, and comments" {
   expect read_position("\u{feff}# Round 1\r\nf6 # the center\r\n\r\ne7") == read_position("f6 e7")
@@ -12,11 +15,6 @@ test "a move list may have several lines, and comments" {
 
 expect read_position(" \n# nothing\n") fails :no_position
 expect read_position("f6\n\nf6") fails :at_line(3, :occupied(60))
-
-// Returns a diagram that begins with these rows, and is empty below them.
-fn diagram_with(rows: [Str]) -> Text {
-  rows.join("\n") + "\n...........".repeat(11 - rows.size) + "\n"
-}
 
 test "a diagram may have either set of marks, with or without spaces and labels" {
   rows = each(
@@ -48,7 +46,7 @@ test "numbered moves after a diagram may begin with the swap, and end with a spa
 }
 
 test "a diagram that doesn't fit the board is refused" {
-  empty = diagram_with(["..........."])
+  empty = diagram_with([])
   expect read_position(diagram_with([".........."])) fails :at_line(1, :wrong_row_length(10))
   expect read_position(diagram_with(["............"])) fails :at_line(1, :wrong_row_length(12))
   expect read_position(diagram_with(["....●......"])) fails :at_line(1, :unknown_mark('●'))
@@ -63,10 +61,7 @@ test "a drawn position reads back the same" (
   white: List<Cell>,
   to_move: Player,
 ) {
-  var black_stones = Cells.empty(), white_stones = Cells.empty()
-  for cell in black { black_stones = black_stones.plus(cell) }
-  for cell in white { white_stones = white_stones.plus(cell) }
-  position = Position(black_stones, white_stones.difference(black_stones), to_move)
+  position = Position(Cells.of(black), Cells.of(white).difference(Cells.of(black)), to_move)
   expect read_position(draw(position)) == position
 }
 
@@ -85,56 +80,6 @@ test "numbers and commas alone aren't a position" {
 }
 
 expect read_position("12") fails :at_line(1, :wrong_row_length(0))
-
-// The tests below write positions with none of the program's own code, so a slip that's made in
-// both drawing and reading can't cancel out.
-type Marks = [Player?; 121]
-
-fn marks_of(position: Position) -> Marks {
-  var marks: Marks = [none; 121]
-  for player in Player.all {
-    for cell in position.stones(player).list() { marks[cell] = player }
-  }
-
-  marks
-}
-
-fn one_of(edit rng: random.Rng, choices: [Str]) -> Text { choices[rng.below(choices.size)] }
-
-fn random_marks(edit rng: random.Rng) -> Marks {
-  var marks: Marks = [none; 121]
-  for edit mark in marks { mark = Player.all.get(rng.below(3)) }
-  marks
-}
-
-fn write_mark(mark: Player?, edit rng: random.Rng) -> Text {
-  match mark {
-    some(:black) => one_of(edit rng, ["X", "x", "B", "b"])
-    some(:white) => one_of(edit rng, ["O", "o", "W", "w"])
-    none => "."
-  }
-}
-
-// Each row has its own mix of the styles that README.md allows.
-fn write_row(number: Int, cells: [Text], edit rng: random.Rng) -> Text {
-  var words: List<Text> = [one_of(edit rng, ["", "{number}"])]
-  words.extend(cells)
-  words.push(one_of(edit rng, ["", "{number}"]))
-  words.join(one_of(edit rng, ["", " ", "\t"]))
-}
-
-fn write_rows(marks: Marks, edit rng: random.Rng) -> List<Text> {
-  var rows = List<Text>()
-  for row in 0..11 {
-    cells = marks[11 * row..11 * row + 11].map(mark => write_mark(mark, edit rng))
-
-    // The styles start a row's cells in different places. The last five rows always step to the
-    // right, so that the diagram can't lean left by chance.
-    rows.push("    ".repeat(max(row - 5, 0)) + write_row(row + 1, cells, edit rng))
-  }
-
-  rows
-}
 
 test "a diagram in any style has each stone where it was drawn" (seed: u32, to_move: Player) {
   var rng = random.new(seed)
@@ -194,11 +139,6 @@ test "a fault in a row is reported ahead of a wrong lean" {
   expect read_position(rows.join("\n")) fails :at_line(9, :wrong_row_length(10))
 }
 
-fn blamed_line(text: Str) -> Int? {
-  _ = read_position(text) catch :at_line(number, _) { return number }
-  none
-}
-
 fn random_cells(count: Size, edit rng: random.Rng) -> List<Text> {
   List.filled_by(count, _ => write_mark(Player.all.get(rng.below(3)), edit rng))
 }
@@ -238,7 +178,7 @@ test "a row with a wrong mark is refused on its own line" (seed: u32) {
 
 test "moves that could be a very short row are still read as moves" {
   moves = each("b1\nb2", "1. b1\n2. b2", "1.\nb1\n2.\nb2", "1.B1\n2.B2")
-  expect read_position(each("", diagram_with(["..........."])) + moves) == read_position("b1 b2")
+  expect read_position(each("", diagram_with([])) + moves) == read_position("b1 b2")
   expect read_position("...........\n".repeat(10) + moves) fails :at_line(10, :too_few_rows(10))
 }
 
@@ -249,44 +189,12 @@ test "a line that could be a move or the row that's due is taken for the row" {
 test "a mistyped move isn't taken for a row" {
   word = each("x1", "b12", "1..b2")
   expect read_position(word) fails Unreadable.at_line(1, :not_a_move(word))
-  expect read_position(diagram_with(["..........."]) + word) fails Unreadable.at_line(
-    12,
-    :not_a_move(word),
-  )
-}
-
-// Nobody can win in the first 20 moves.
-fn random_moves(edit rng: random.Rng) -> List<Int> {
-  var cells = List.filled_by(121, cell => cell)
-  rng.shuffle(edit cells)
-  cells[..2 + rng.below(19)]
-}
-
-fn write_move(cell: Int, edit rng: random.Rng) -> Text {
-  letters = one_of(edit rng, ["abcdefghijk", "ABCDEFGHIJK"])
-  "{Char(letters[cell % 11])}{cell / 11 + 1}"
-}
-
-fn gap(edit rng: random.Rng) -> Text {
-  one_of(edit rng, [" ", ",", ", ", "\n", "\r\n", " # k11\n", ",\n"])
-}
-
-// Any gap may come before the first word, and between a number and its move.
-fn write_game(moves: [Text], edit rng: random.Rng) -> Text {
-  var text = if rng.below(2) == 0 { "" } else { gap(edit rng) }
-  for at, move in moves {
-    before_move = gap(edit rng)
-    text.add(one_of(edit rng, ["", "{at + 1}.", "{at + 1}.{before_move}"]))
-    text.add(move)
-    text.add(gap(edit rng))
-  }
-
-  text
+  expect read_position(diagram_with([]) + word) fails Unreadable.at_line(12, :not_a_move(word))
 }
 
 test "a move list in any style has each stone where it was played" (seed: u32, has_swap: Bool) {
   var rng = random.new(seed), moves = List<Text>(), marks: Marks = [none; 121]
-  cells = random_moves(edit rng)
+  cells = random_game(edit rng)
   for at, cell in cells {
     if at == 1 and has_swap {
       // The first stone is played on the mirrored cell, so that the swap moves it to this one.
@@ -299,14 +207,14 @@ test "a move list in any style has each stone where it was played" (seed: u32, h
     marks[cell] = Player.all[at % 2]
   }
 
-  diagram = each("", diagram_with(["..........."]))
+  diagram = each("", diagram_with([]))
   position = read_position(diagram + write_game(moves, edit rng))
   expect (marks_of(position), position.to_move) == (marks, Player.all[moves.size % 2])
 }
 
 test "a move list is refused if any word of it isn't a move" (seed: u32) {
-  var rng = random.new(seed), moves = List<Text>()
-  for cell in random_moves(edit rng) { moves.push(write_move(cell, edit rng)) }
+  var rng = random.new(seed)
+  var moves = random_moves(edit rng)
   at = rng.below(moves.size)
   moves[at] = each("l1", "a12", "a0", "f", "6", "f6!", "f6e7", "f 6", "pass", "...")
   expect read_position(write_game(moves, edit rng)) fails :at_line(_, _)
@@ -333,8 +241,8 @@ fn numbered_entries(moves: [Text], moves_each: Int, first_number: Int) -> List<T
 }
 
 test "numbers may count moves or pairs, and start anywhere after a diagram" (seed: u32, first: u8) {
-  var rng = random.new(seed), moves = List<Text>()
-  for cell in random_moves(edit rng) { moves.push(write_move(cell, edit rng)) }
+  var rng = random.new(seed)
+  moves = random_moves(edit rng)
   (diagram, first_number) = if each(false, true) {
     (draw(Position.opening()), Int(first))
   } else {
@@ -417,8 +325,8 @@ test "dots are refused unless they follow a number, and come before a move" {
 }
 
 test "a numbered game is refused if any of its entries are lost or moved" (seed: u32) {
-  var rng = random.new(seed), moves = List<Text>()
-  for cell in random_moves(edit rng) { moves.push(write_move(cell, edit rng)) }
+  var rng = random.new(seed)
+  moves = random_moves(edit rng)
   moves_each = each(1, 2)
   entries = numbered_entries(moves, moves_each, 1)
   var pasted = copy entries
@@ -446,7 +354,7 @@ test "every kind of line break reads the same, and counts as one line" (seed: u3
   if each(false, true) {
     lines += write_rows(random_marks(edit rng), edit rng)
   } else {
-    for cell in random_moves(edit rng) { lines.push(write_move(cell, edit rng)) }
+    lines += random_moves(edit rng)
   }
 
   for edit line in lines { line.add(one_of(edit rng, ["", " # k11"])) }
@@ -466,8 +374,8 @@ test "the first move's number may be on a line of its own" {
 }
 
 test "the position before a move is that of the record cut short there" (seed: u32) {
-  var rng = random.new(seed), moves = List<Text>()
-  for cell in random_moves(edit rng) { moves.push(write_move(cell, edit rng)) }
+  var rng = random.new(seed)
+  var moves = random_moves(edit rng)
 
   // The long diagonal is its own mirror, so no later stone can be where the swap puts this one.
   moves.retain(move => move.lower_ascii() != "f6")
