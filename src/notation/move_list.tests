@@ -1,4 +1,8 @@
+import random
+import geometry/grid { Player }
 import ./names { cell_names }
+import ./reading { marks_of, read_position }
+import ./writing { Marks, diagram_with, random_game, random_moves, write_game, write_move }
 
 // Returns Black's stones, White's stones and the side to move.
 fn replay(line: Str) -> Text {
@@ -49,4 +53,32 @@ test "a move that can't be played is refused" {
   expect replay("f6 resign e7") fails :already_resigned
   expect replay("{black_wins} k11") fails :already_won(:black)
   expect replay("{black_wins} resign") == replay(black_wins)
+}
+
+test "a move list in any style has each stone where it was played" (seed: u32, has_swap: Bool) {
+  var rng = random.new(seed), moves = List<Text>(), marks: Marks = [none; 121]
+  cells = random_game(edit rng)
+  for at, cell in cells {
+    if at == 1 and has_swap {
+      // The first stone is played on the mirrored cell, so that the swap moves it to this one.
+      moves = [write_move(cell % 11 * 11 + cell / 11, edit rng), "swap"]
+      marks[cells[0]] = none
+    } else {
+      moves.push(write_move(cell, edit rng))
+    }
+
+    marks[cell] = Player.all[at % 2]
+  }
+
+  diagram = each("", diagram_with([]))
+  position = read_position(diagram + write_game(moves, edit rng))
+  expect (marks_of(position), position.to_move) == (marks, Player.all[moves.size % 2])
+}
+
+test "a move list is refused if any word of it isn't a move" (seed: u32) {
+  var rng = random.new(seed)
+  var moves = random_moves(edit rng)
+  at = rng.below(moves.size)
+  moves[at] = each("l1", "a12", "a0", "f", "6", "f6!", "f6e7", "f 6", "pass", "...")
+  expect read_position(write_game(moves, edit rng)) fails :at_line(_, _)
 }
