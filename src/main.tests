@@ -1,49 +1,22 @@
 // These tests run the real main on a simulated machine.
+import notation/writing { diagram_with }
 import server/scenarios { CommandResult, run_command, start_command }
+import ./end_to_end/games { finished_game, resigned_game, swapped_game, two_bridges, two_threats }
 
-const finished_game = "a1 k1 a2 k2 a3 k3 a4 k4 a5 k5 a6 k6 a7 k7 a8 k8 a9 k9 a10 k10 a11"
-
-// White wins in 3, by two bridges.
-const two_bridges = """
-  . . . . . . . . . . .
-   . . . . . . . . . . .
-    . . . . . . . . . . X
-     . . . . . . X . X X .
-      . . . X . O X O X X X
-       X O . O O O O O O X .
-        . . . X . X . X O O O
-         . . . . X . . O X . .
-          . . . . . . . O . . .
-           . . . . O . . . . . .
-            . . . . . . . . . . .
-  White to move
-  """
-
-// Black wins in 4, by a threat that isn't a bridge.
-const two_threats = """
-  . . . . . . . . O X .
-   . . . . . . . O X . .
-    . . . . X O O X . . .
-     . . . O X O X . . . .
-      . . . X O . . . . . .
-       . . . X O X O . . . .
-        . . . X O O X . . . .
-         . . O X . . . . . . .
-          . . X O . . . . . . .
-           . . X . . . . . . . .
-            . . O . . . . . . . .
-  """
+pub fn with_tool(scene: fn()) {
+  scenarios.run(main, autostart: false, files: [("game", finished_game)], scene)
+}
 
 // Runs the tool on an unfinished game, and returns what it says below the board.
-fn answer(arguments: Str, input: Str, exit_code: u8 = 0) -> Text {
+pub fn answer(arguments: Str, input: Str, exit_code: u8 = 0) -> Text {
   result = run_command(arguments, input: input)
   expect (result.exit_code, result.stderr) == (exit_code, "")
   (_, below) = result.stdout.cut_text("Nobody has won yet.\n")
   below?.trim_suffix("\n") else panic("the game should be unfinished")
 }
 
-fn with_tool(scene: fn()) {
-  scenarios.run(main, autostart: false, files: [("game", finished_game)], scene)
+pub fn refusal(message: Str) -> CommandResult {
+  CommandResult { exit_code: 2, stderr: "hex: {message}\n" }
 }
 
 test "a finished game shows its winner and the chain" with scenarios {
@@ -242,26 +215,6 @@ test "a reader that goes away ends the tool with 141" with scenarios {
   })
 }
 
-// Black wins, after mistakes by both sides.
-const swapped_game = "i9 swap j9 k8 j8 g5 j4 b6 j2 i6 j6 a5 j3 a8 j5 g8 j7 j1 e8 i8 k1 i10 k9 k10 "
-  + "j10 h7 e9 i11 j11"
-
-// It's numbered in pairs, and has 23 moves.
-const resigned_game = """
-  1. j3 j6
-  2. d10 h3
-  3. d8 e6
-  4. j2 h5
-  5. i6 i5
-  6. j5 j4
-  7. f4 g5
-  8. d6 d7
-  9. c8 c7
-  10. b7 b8
-  11. f5 f6
-  12. resign
-  """
-
 test "--before goes back to a move, and looks 7 moves ahead by default" with scenarios {
   with_tool(() => {
     expect answer("--before 19 --defences", resigned_game)
@@ -282,7 +235,7 @@ test "--before answers as if that position had been pasted alone" with scenarios
     }
 
     expect run_command("-d 3 {options} --before 1", input: swapped_game)
-      == run_command("-d 3 {options}", input: "...........\n".repeat(11))
+      == run_command("-d 3 {options}", input: diagram_with([]))
   })
 }
 
@@ -290,10 +243,6 @@ test "the first move after a diagram is move 1" with scenarios {
   with_tool(() => {
     expect answer("--before 1 -d 3", "{two_bridges}\n24. b7 25. a7") == answer("", two_bridges)
   })
-}
-
-fn refusal(message: Str) -> CommandResult {
-  CommandResult { exit_code: 2, stderr: "hex: {message}\n" }
 }
 
 test "--before needs one of the record's moves, and a record that's legal throughout"
@@ -433,8 +382,8 @@ test "a win that's thrown away by the last stone leaves the game undecided" with
 }
 
 test "a review needs a stone that's played" with scenarios {
-  one_stone = "X.........." + "\n...........".repeat(10)
-  record = each(adjourned_game, "{adjourned_game}\nresign", "resign", "{one_stone}\nswap")
+  one_stone = diagram_with(["X.........."])
+  record = each(adjourned_game, "{adjourned_game}\nresign", "resign", "{one_stone}swap")
   with_tool(() => {
     expect run_command("--review", input: record)
       == refusal("there's nothing to review, since no stone is played")
@@ -638,7 +587,7 @@ test "a diagram whose rows zigzag is read as usual" with scenarios {
 
 test "after a diagram with White to move, the first pair may have only White's move"
     with scenarios {
-  diagram = "...........\n..X........" + "\n...........".repeat(9) + "\nWhite to move\n"
+  diagram = diagram_with(["...........", "..X........"]) + "White to move\n"
   with_tool(() => {
     expect run_command("", input: diagram + "1. f6 2. e7 g5 3. h4")
       == run_command("", input: "c2 f6 e7 g5 h4")

@@ -1,5 +1,7 @@
 // Writes positions for tests, with none of the program's own code, so a slip that's made in both
 // drawing and reading can't cancel out.
+pub module
+
 import random
 import geometry/grid { Player }
 
