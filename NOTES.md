@@ -24,15 +24,20 @@ These are the ones that neither SPEC.md nor README.md gives.
 ### Reading a position
 - Empty input is refused. So is any move after a resignation, and any but `resign` after a win. A
   resignation doesn't count as a win.
-- `swap` takes over the first stone, which turns white and is mirrored in the long diagonal.
-  `swap-sides` leaves the board as it is.
-- The swap counts as a move in a record's numbers. A record may end with a spare `N.`, but not with
-  `N...`, which needs its move. A line break may come between the `N.` and the dots of `N. ...`.
-- After a diagram with Black to move, pairs may start with White's move only if Black's first move
-  has no number.
+- `swap`, or `swap-pieces`, takes over the first stone, which turns white and is mirrored in the
+  long diagonal. `swap-sides` is accepted too, and leaves the board as it is.
+- Any move number may be left out, but the rest have to fit one way of counting, in which the swap
+  is a move. They start at 1, or anywhere after a diagram.
+- After a diagram with White to move, pairs may start with White's move, or the first pair may have
+  only White's move, as in `1. f6 2. e7 g5`. With Black to move, pairs may start with White's move
+  only if Black's first move has no number.
+- `N...` may stand before the second move of pair N, and nowhere else, so it can open a record only
+  after a diagram with White to move. It may be written `N. ...`, even across a line break. A record
+  may end with a spare `N.`, but not with `N...`.
 - A diagram may have any number of stones of each color, but a row number has to be the right one.
-- A diagram that leans the wrong way is refused at the first row that steps left. A fault in a row,
-  or a missing row, is reported ahead of that.
+- A diagram that leans the wrong way is refused at the first row that steps left. That goes by each
+  row's first cell, counting a tab as one character. A fault in a row, or a missing row, is reported
+  ahead of it.
 - Where a diagram still lacks a row, a line that could be either that row or a move, as `2.B2` could
   for row 2, is refused as a row that's too short.
 
@@ -44,9 +49,20 @@ These are the ones that neither SPEC.md nor README.md gives.
   how quick it is.
 - Defences that escape a win within the depth all count as the longest, since nothing is known
   beyond it.
-- A review's last line goes by the stones alone, so it can name a player who then resigned.
-- It's never a mistake to resign once the game has been won.
-- `--before N` is refused if N isn't one of the record's moves.
+- Until the game is won, either player may be said to be joined, even one who has resigned. A bridge
+  from the second line to their own edge counts. The line has a chain with the fewest bridges,
+  however many, in order from the top or the left edge, and counts a move for each. A quicker win
+  may exist.
+
+### Looking back at a game
+- Swaps and resignations count as moves for `--review` and `--before`, and a diagram's stones don't.
+  `--before N` is refused if N isn't one of the record's moves.
+- A review follows the final position, finished or not, and has the mistakes in the order that they
+  were played. It's refused if no stone is played.
+- A swap is never a mistake, and is never suggested. It's the side to move who resigns, which is
+  never a mistake once the game has been won.
+- A review's last line names the player whom the last stone's grade favors, and the earliest move
+  from which every stone's grade does. So it can name a player who then resigned.
 
 ### Time and memory
 - Lists, puzzle verdicts and reviews need under 1 GB at any depth. A printed solution may need more.
