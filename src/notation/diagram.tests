@@ -1,4 +1,5 @@
 import random
+import ./problems { Unreadable }
 import ./reading { blamed_line, marks_of, read_position }
 import ./writing { diagram_with, one_of, random_marks, write_mark, write_row, write_rows }
 
@@ -92,7 +93,7 @@ test "a row of any wrong length is refused for that, on its own line" (seed: u32
     for size in 1..=14 {
       if size == 11 { continue }
       row = write_row(at + 1, random_cells(size, edit rng), edit rng)
-      expect read_position(diagram_around(row, at, edit rng)) fails problems.Unreadable.at_line(
+      expect read_position(diagram_around(row, at, edit rng)) fails Unreadable.at_line(
         at + 2,
         :wrong_row_length(size),
       )

@@ -1,6 +1,6 @@
 import ./reading { read_position }
 import ./writing { diagram_with }
-import ./problems
+import ./problems { Unreadable }
 
 test "moves may follow a diagram, even the swap" {
   expect read_position(diagram_with(["..X........"]) + "b3") == read_position("c1 b3")
@@ -28,11 +28,8 @@ test "a line that could be a move or the row that's due is taken for the row" {
 
 test "a mistyped move isn't taken for a row" {
   word = each("x1", "b12", "1..b2")
-  expect read_position(word) fails problems.Unreadable.at_line(1, :not_a_move(word))
-  expect read_position(diagram_with([]) + word) fails problems.Unreadable.at_line(
-    12,
-    :not_a_move(word),
-  )
+  expect read_position(word) fails Unreadable.at_line(1, :not_a_move(word))
+  expect read_position(diagram_with([]) + word) fails Unreadable.at_line(12, :not_a_move(word))
 }
 
 test "numbers and commas alone aren't a position" {

@@ -1,7 +1,7 @@
 import random
 import ./reading { read_position }
 import ./writing { one_of, random_marks, random_moves, write_rows }
-import ./problems
+import ./problems { Unreadable }
 
 test "a move list may have several lines, and comments" {
   expect read_position("\u{feff}# Round 1\r\nf6 # the center\r\n\r\ne7") == read_position("f6 e7")
@@ -25,7 +25,7 @@ test "every kind of line break reads the same, and counts as one line" (seed: u3
   ending = each("\n", "\r\n", "\r", "\u{b}", "\u{c}", "\u{85}", "\u{2028}", "\u{2029}")
   text = lines.join(ending)
   expect read_position(text) == read_position(lines.join("\n"))
-  expect read_position("{text}{ending}l1") fails problems.Unreadable.at_line(
+  expect read_position("{text}{ending}l1") fails Unreadable.at_line(
     lines.size + 1,
     :not_a_move("l1"),
   )
