@@ -87,16 +87,16 @@ NOTES.md has the finer rules.
 ## What's proved, checked and tested
 The proofs begin once the text has been read as stones and moves, and end before the answer is put into words. They cover every run that gives an answer, and don't show that a run will.
 
-**These are proved,** for every position and depth. Some of the proofs rely on the checks below.
+**These are proved,** for every position and depth. Those about lists, puzzles and reviews rely on the checks below.
 - A player is found to have won exactly when one chain of their stones touches both of their edges, and a shortest such chain is shown. A chain never leaves the board, wraps between rows or passes through an opponent's stone.
 - A move is accepted exactly when it's legal, and changes the board as the rules say.
-- No forced win within the depth is missed, and each one that's reported answers every legal defence. No first move wins faster than a solution's, though a later reply may not be the quickest.
+- No forced win within the depth is missed, with both sides free to play on any empty cell. No first move wins faster than a solution's, though a later reply may not be the quickest.
 - The lists of winning moves and of longest defences have all the right cells, and no others. A puzzle passes exactly when nobody has won and just one first move wins.
 - A review's grades, mistakes, best cells and last line are right.
 
 **These are checked on each run,** by checks that are proved to accept nothing false. If one failed, the program would stop without an answer.
 - A solution answers every legal defence within the moves that it states, and relies only on bridges whose carriers are both empty.
-- Each way across the board that a list, a puzzle's verdict or a review relies on really does connect. Where there are too many to list, the win is found by one search and confirmed by another.
+- Each way across the board that a list, a puzzle's verdict or a review relies on really does connect, so their wins answer every legal defence too. Where there are too many ways to list, the win is found by one search and confirmed by another.
 - The bridges in a "joined by bridges" line lead from edge to edge, and their carriers are empty and unshared, so the player wins within the moves that it states.
 
 **These are only tested,** mostly on generated games and against independent models.
